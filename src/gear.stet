@@ -1,0 +1,143 @@
+// One piece of gear, which holds water in its surface and in its core.
+import ./air { Air, Milligrams, Share, Temperature, capacity, degree, gram, toward }
+
+pub type Shape = socks | boots | coat
+
+// The two sizes are the grams that each layer holds when it's sodden. The three rates are shares
+// for each minute: how fast the core feeds the surface, how fast the surface meets the air, and
+// how fast the thing warms and cools.
+pub table Kind | title: Str | shape: Shape | is_leather: Bool | surface_grams: Int | core_grams: Int
+    | wicking: Share | airing: Share | warming: Share {
+  thin_socks    | "thin socks"    | :socks | false | 50  | 30  | 40 | 16 | 200
+  wool_socks    | "wool socks"    | :socks | false | 50  | 110 | 9  | 16 | 120
+  canvas_boots  | "canvas boots"  | :boots | false | 90  | 180 | 7  | 24 | 50
+  leather_boots | "leather boots" | :boots | true  | 70  | 260 | 5  | 24 | 30
+  rain_coat     | "rain coat"     | :coat  | false | 170 | 50  | 30 | 60 | 200
+  wool_coat     | "wool coat"     | :coat  | false | 170 | 480 | 5  | 50 | 50
+  leather_coat  | "leather coat"  | :coat  | true  | 130 | 290 | 6  | 45 | 40
+}
+
+// Leather is strained by any warmth above this while its core is wetter than its surface.
+pub const safe_for_leather = 30 * degree
+
+// Half an hour at 10° too warm cracks leather that's sodden inside and dry outside.
+const strain_that_cracks = 30 * 10 * degree
+
+// Fibres hold on to their last water. Below this share, a surface dries more and more slowly.
+const clinging_share = 200
+
+const max_dry_percent = 15
+const max_damp_percent = 40
+
+pub type Dryness = dry | damp | wet
+
+pub fn dryness_at(percent: Int) -> Dryness {
+  if percent <= max_dry_percent { :dry } else if percent <= max_damp_percent { :damp } else { :wet }
+}
+
+pub type Item {
+  pub readonly kind: Kind,
+  // The walker's place in tonight's party.
+  pub readonly owner: Size,
+  pub readonly surface: Milligrams,
+  pub readonly core: Milligrams,
+  pub readonly temperature: Temperature,
+  pub readonly strain: Size = 0,
+  // All that has settled on it from the air.
+  pub readonly settled: Milligrams = 0,
+}
+  claim @surface <= @kind.surface_grams * gram and @core <= @kind.core_grams * gram
+  claim @kind.is_leather or @strain == 0
+
+pub fn Item.new(kind: Kind, owner: Size, wetness: Share, temperature: Temperature) -> Item {
+  claim result.strain == 0
+
+  // A gram's milligrams and a share's thousandths cancel.
+  surface = kind.surface_grams * wetness
+  Item { kind, owner, surface, core: kind.core_grams * wetness, temperature }
+}
+
+pub fn Item.water(self) -> Int { @surface + @core }
+
+fn Item.surface_share(self) -> Int { @surface / @kind.surface_grams }
+fn Item.core_share(self) -> Int { @core / @kind.core_grams }
+
+pub fn Item.surface_percent(self) -> Int { @surface_share() / 10 }
+pub fn Item.core_percent(self) -> Int { @core_share() / 10 }
+
+// A thing is as wet as its wetter layer.
+pub fn Item.wet_percent(self) -> Int { max(@surface_percent(), @core_percent()) }
+pub fn Item.dryness(self) -> Dryness { dryness_at(@wet_percent()) }
+
+pub fn Item.is_cracked(self) -> Bool { @strain >= strain_that_cracks }
+pub fn Item.strain_percent(self) -> Int { min(@strain * 100 / strain_that_cracks, 100) }
+
+// The strain that a minute adds, as the surface shrinks around a core that's still swollen.
+fn Item.stress(self) -> Int {
+  if not @kind.is_leather { return 0 }
+  max(@temperature - safe_for_leather, 0) * max(@core_share() - @surface_share(), 0) / 1000
+}
+
+pub fn Item.is_rushed(self) -> Bool { @stress() > 0 }
+
+// A minute on a hook. `warmth` is the temperature that the thing would settle at there, which the
+// stove's glow or a cold wall can make very different from the air's.
+pub fn Item.pass_minute(edit self, edit beside: Air, warmth: Temperature) {
+  claim @kind == old @kind and @owner == old @owner
+  claim beside.temperature == old beside.temperature
+
+  // What the thing loses, the air gains.
+  claim @water() + beside.vapour == (old self).water() + old beside.vapour
+
+  // It dries only into air that has room, and never overfills it.
+  claim if @water() < (old self).water() { beside.vapour <= capacity(beside.temperature) }
+
+  // The air can't reach the core. It gets no more than was already in the surface.
+  claim beside.vapour - old beside.vapour <= old @surface
+
+  // A crack never heals, and only hot leather that's wet inside comes any closer to one.
+  claim @strain >= old @strain
+  claim if @strain > old @strain {
+    @kind.is_leather and @temperature > 30_000 and @core_share() > @surface_share()
+  }
+
+  @temperature = toward(@temperature, warmth, @kind.warming)
+  @breathe(edit beside)
+  @wick()
+  @strain += @stress()
+}
+
+// Moves water between the surface and the air. Air that's moister than the surface wets it.
+fn Item.breathe(edit self, edit beside: Air) {
+  claim @core == old @core
+
+  at_surface = capacity(@temperature) * min(@surface_share(), clinging_share) / clinging_share
+  flow = (at_surface - beside.vapour) * @kind.airing / 1000
+  if flow > 0 {
+    dried = min(flow, min(@surface, beside.spare()))
+    @surface -= dried
+    beside.vapour += dried
+  } else {
+    wetted = min(-flow, @kind.surface_grams * gram - @surface)
+    beside.vapour -= wetted
+    @surface += wetted
+    @settled += wetted
+  }
+}
+
+// Moves water from the wetter layer to the drier one. It's at the kind's own rate at 25°, faster
+// when it's warmer, and stops at -10°.
+fn Item.wick(edit self) {
+  claim @water() == (old self).water()
+
+  gap = (@core_share() - @surface_share()) * @kind.core_grams
+  flow = gap * @kind.wicking * max(@temperature + 10 * degree, 0) / (35 * degree * 1000)
+  outward = if flow > 0 {
+    min(flow, min(@core, @kind.surface_grams * gram - @surface))
+  } else {
+    -min(-flow, min(@surface, @kind.core_grams * gram - @core))
+  }
+
+  @core -= outward
+  @surface += outward
+}

@@ -1,0 +1,67 @@
+// Hangs a thing in air that's kept at this warmth and humidity.
+fn Item.hang_in(edit self, celsius: Int, humidity: Share, minutes: Int) {
+  for _ in 0..minutes {
+    var beside = Air.with_humidity(celsius * degree, humidity)
+    @pass_minute(edit beside, beside.temperature)
+  }
+}
+
+fn soaked(kind: Kind) -> Item { Item.new(kind, 0, 850, 5 * degree) }
+
+test "everything dries in a night of warm, dry air, and nothing cracks" {
+  var item = soaked(each(Kind.all))
+  item.hang_in(28, 400, 600)
+  expect item.dryness() is :dry and item.strain == 0
+}
+
+test "nothing dries in full air, however hot it is" {
+  var item = soaked(each(Kind.all))
+  before = item.water()
+  for _ in 0..120 {
+    var beside = Air.with_humidity(20 * degree, 1000)
+    item.pass_minute(edit beside, 60 * degree)
+  }
+
+  expect item.water() >= before
+}
+
+test "thick things dry outside first" {
+  var item = soaked(each(Kind.leather_boots, Kind.wool_coat))
+  item.hang_in(28, 300, 200)
+  expect dryness_at(item.surface_percent()) is :dry and item.dryness() is not :dry
+}
+
+test "thin socks dry before thick ones" {
+  var thin = soaked(:thin_socks), thick = soaked(:wool_socks)
+  thin.hang_in(25, 500, 150)
+  thick.hang_in(25, 500, 150)
+  expect thin.dryness() is :dry and thick.dryness() is :wet
+}
+
+test "dry socks that hang cold in moist air get damp again" {
+  var socks = Item.new(:thin_socks, 0, 50, 10 * degree)
+  for _ in 0..120 {
+    var beside = Air.with_humidity(22 * degree, 900)
+    socks.pass_minute(edit beside, 10 * degree)
+  }
+
+  expect socks.dryness() is not :dry and socks.settled > 0
+}
+
+test "heat cracks wet leather, and nothing else" {
+  var item = soaked(each(Kind.all))
+  item.hang_in(50, 200, 150)
+  expect item.is_cracked() == item.kind.is_leather
+}
+
+test "leather that has dried gently can then stand heat" {
+  var boots = soaked(:leather_boots)
+  boots.hang_in(28, 400, 500)
+  boots.hang_in(45, 200, 120)
+  expect not boots.is_cracked()
+}
+
+test "dry ends at 15 percent, and damp at 40" {
+  expect dryness_at(15) is :dry and dryness_at(16) is :damp
+  expect dryness_at(40) is :damp and dryness_at(41) is :wet
+}
