@@ -1,0 +1,179 @@
+// The drying room: its air, its puddles, its racks and its stove, and the account of its water.
+import ./air { Air, Milligrams, Temperature, capacity, degree, mix, toward }
+import ./gear { Item }
+import ./plan { Bay, Hook, bay_at, bay_count, bay_of, columns, hook_count }
+import ./stove { Stove }
+
+// How far neighbouring bays move toward each other as they mix. Warm air rises, so heat passes
+// quickly from a warmer low bay to the one above it, and slowly back down.
+const sideways_heat_share = 80
+const rising_heat_share = 250
+const sinking_heat_share = 50
+const vapour_share = 150
+
+// By day the room is aired and mopped, and the stove takes the chill off it.
+const evening_temperature = 14 * degree
+const evening_humidity = 500
+
+pub type Room {
+  pub readonly outdoors: Air,
+  pub readonly stove: Stove,
+  pub readonly air: [Air; bay_count],
+  pub readonly hooks: [Item?; hook_count],
+  pub readonly puddles: [Milligrams; columns],
+  // The water that was in the evening's air, and all that has come in since.
+  pub readonly brought_in: Milligrams,
+  // The water that's in gear that has left with its owner.
+  pub readonly worn_away: Milligrams = 0,
+}
+  claim @brought_in == water_in_gear(@hooks) + @worn_away + water_in_air(@air) + @puddles.sum()
+  claim every bay_air in @air { bay_air.vapour <= capacity(bay_air.temperature) }
+
+pub fn water_on(hook: Item?) -> Int {
+  if hook is some(item) { item.surface + item.core } else { 0 }
+}
+
+spec fn water_in_gear(hooks: [Item?]) -> Int { hooks.sum(hook => water_on(hook)) }
+spec fn water_in_air(bays: [Air]) -> Int { bays.sum(bay_air => bay_air.vapour) }
+
+pub fn Room.new(outdoors: Air, logs: Size) -> Room {
+  fresh = Air.with_humidity(evening_temperature, evening_humidity)
+  Room {
+    outdoors,
+    stove: Stove.new(logs),
+    air: [fresh; bay_count],
+    hooks: [none; hook_count],
+    puddles: [0; columns],
+    brought_in: fresh.vapour * bay_count,
+  }
+}
+
+pub fn Room.air_in(self, bay: Bay) -> Air { @air[Int(bay)] }
+
+pub fn Room.in_gear(self) -> Int { @hooks.sum(hook => water_on(hook)) }
+pub fn Room.in_air(self) -> Int { @air.sum(bay_air => bay_air.vapour) }
+pub fn Room.in_puddles(self) -> Int { @puddles.sum() }
+
+pub fn Room.feed_stove(edit self) { @stove.feed() }
+
+// Hangs a thing on the free hook that's nearest the door.
+pub fn Room.hang(edit self, item: Item) {
+  claim @brought_in == old @brought_in + item.water()
+
+  hook =
+    @hooks.find_where(hung => hung is none) else panic("there's a hook for all of a party's gear")
+  @hooks[hook] = item
+  @brought_in += item.water()
+}
+
+// Exchanges what's on two hooks, either of which may be empty.
+pub fn Room.swap(edit self, a: Hook, b: Hook) {
+  claim @hooks[a] == (old @hooks)[b] and @hooks[b] == (old @hooks)[a]
+  claim every other in 0..hook_count {
+    if other != a and other != b { @hooks[other] == (old @hooks)[other] }
+  }
+
+  @hooks.swap(a, b)
+}
+
+// Takes down all of one walker's gear, for them to leave in.
+pub fn Room.take_down(edit self, owner: Size) -> List<Item> {
+  claim every item in result { item.owner == owner }
+  claim every hook in 0..hook_count {
+    if (old @hooks)[hook] is some(item) and item.owner == owner {
+      @hooks[hook] is none and result.has(item)
+    } else {
+      @hooks[hook] == (old @hooks)[hook]
+    }
+  }
+
+  var taken = List<Item>()
+  for hook in 0..hook_count {
+    if @hooks[hook] is some(item) and item.owner == owner {
+      taken.push(item)
+      @worn_away += item.water()
+      @hooks[hook] = none
+    }
+  }
+
+  taken
+}
+
+pub fn Room.pass_minute(edit self) {
+  claim @brought_in == old @brought_in and @worn_away == old @worn_away
+
+  @stove.pass_minute(@outdoors.temperature)
+  warm(edit @air, @stove.temperature, @outdoors.temperature)
+  circulate(edit @air)
+  dry_gear(edit @hooks, edit @air, @stove.temperature, @outdoors.temperature)
+  settle(edit @air, edit @puddles, @outdoors.temperature)
+}
+
+fn warm(edit bays: [Air; bay_count], iron: Temperature, outdoors: Temperature) {
+  claim water_in_air(bays) == water_in_air(old bays)
+
+  for at, bay in Bay.all {
+    heated = toward(bays[at].temperature, iron, bay.heating)
+    bays[at].temperature = toward(heated, outdoors, bay.leak)
+  }
+}
+
+fn circulate(edit bays: [Air; bay_count]) {
+  claim water_in_air(bays) == water_in_air(old bays)
+
+  for column in 0..columns {
+    low = bay_at(column, false)
+    high = bay_at(column, true)
+    is_rising = bays[Int(low)].temperature > bays[Int(high)].temperature
+    mix_bays(edit bays, low, high, if is_rising { rising_heat_share } else { sinking_heat_share })
+  }
+
+  // One sweep would favour the side that it ended on, so this goes across and back.
+  for (left, right) in [(0, 1), (1, 2), (2, 3), (3, 4), (3, 4), (2, 3), (1, 2), (0, 1)] {
+    for is_high in [false, true] {
+      mix_bays(edit bays, bay_at(left, is_high), bay_at(right, is_high), sideways_heat_share)
+    }
+  }
+}
+
+fn mix_bays(edit bays: [Air; bay_count], a: Bay, b: Bay, heat_share: air.Share) {
+  claim water_in_air(bays) == water_in_air(old bays)
+
+  bays.edit_two(
+    Int(a),
+    Int(b),
+    (edit one, edit other) => mix(edit one, edit other, heat_share, vapour_share),
+  )
+}
+
+fn dry_gear(
+  edit hooks: [Item?; hook_count],
+  edit bays: [Air; bay_count],
+  iron: Temperature,
+  outdoors: Temperature,
+) {
+  claim water_in_gear(hooks) + water_in_air(bays)
+    == water_in_gear(old hooks) + water_in_air(old bays)
+
+  for hook in 0..hook_count {
+    edit item = hooks[hook] else continue
+    bay = bay_of(hook)
+    edit beside = bays[Int(bay)]
+    item.pass_minute(
+      edit beside,
+      toward(toward(beside.temperature, iron, bay.glow), outdoors, bay.draught),
+    )
+  }
+}
+
+// What condenses in a bay runs down to the puddle below it, which only the low bay's air can dry.
+fn settle(edit bays: [Air; bay_count], edit puddles: [Milligrams; columns], outdoors: Temperature) {
+  claim water_in_air(bays) + puddles.sum() == water_in_air(old bays) + (old puddles).sum()
+  claim every bay_air in bays { bay_air.vapour <= capacity(bay_air.temperature) }
+
+  for at, bay in Bay.all {
+    surface = toward(bays[at].temperature, outdoors, bay.chill)
+    if not bay.is_high { bays[at].take_up(edit puddles[bay.column], surface) }
+    puddles[bay.column] += bays[at].condense(surface)
+  }
+}
