@@ -1,8 +1,9 @@
 // The drying room: its air, its puddles, its racks and its stove, and the account of its water.
-import ./air { Air, Milligrams, Temperature, capacity, degree, mix, toward }
+import ./air { Air, Milligrams, Share, Temperature, capacity, degree, mix, toward }
 import ./gear { Item }
 import ./plan { Bay, Hook, bay_at, bay_count, bay_of, columns, hook_count }
 import ./stove { Stove }
+import ./vents { Vent, Vents }
 
 // How far neighbouring bays move toward each other as they mix. Warm air rises, so heat passes
 // quickly from a warmer low bay to the one above it, and slowly back down.
@@ -11,6 +12,10 @@ const rising_heat_share = 250
 const sinking_heat_share = 50
 const vapour_share = 150
 
+// The racks and rafters store heat, so fresh air cools a bay this many times slower than it dries
+// it.
+const heat_inertia = 4
+
 // By day the room is aired and mopped, and the stove takes the chill off it.
 const evening_temperature = 14 * degree
 const evening_humidity = 500
@@ -18,6 +23,7 @@ const evening_humidity = 500
 pub type Room {
   pub readonly outdoors: Air,
   pub readonly stove: Stove,
+  pub readonly vents: Vents = Vents {},
   pub readonly air: [Air; bay_count],
   pub readonly hooks: [Item?; hook_count],
   pub readonly puddles: [Milligrams; columns],
@@ -25,8 +31,10 @@ pub type Room {
   pub readonly brought_in: Milligrams,
   // The water that's in gear that has left with its owner.
   pub readonly worn_away: Milligrams = 0,
+  pub readonly vented: Milligrams = 0,
 }
-  claim @brought_in == water_in_gear(@hooks) + @worn_away + water_in_air(@air) + @puddles.sum()
+  claim @brought_in
+    == water_in_gear(@hooks) + @worn_away + water_in_air(@air) + @puddles.sum() + @vented
   claim every bay_air in @air { bay_air.vapour <= capacity(bay_air.temperature) }
 
 pub fn water_on(hook: Item?) -> Int {
@@ -55,6 +63,8 @@ pub fn Room.in_air(self) -> Int { @air.sum(bay_air => bay_air.vapour) }
 pub fn Room.in_puddles(self) -> Int { @puddles.sum() }
 
 pub fn Room.feed_stove(edit self) { @stove.feed() }
+
+pub fn Room.turn_vent(edit self, vent: Vent) { @vents.turn(vent) }
 
 // Hangs a thing on the free hook that's nearest the door.
 pub fn Room.hang(edit self, item: Item) {
@@ -100,10 +110,21 @@ pub fn Room.take_down(edit self, owner: Size) -> List<Item> {
 }
 
 pub fn Room.pass_minute(edit self) {
-  claim @brought_in == old @brought_in and @worn_away == old @worn_away
+  claim @worn_away == old @worn_away
+  claim @brought_in >= old @brought_in and @vented >= old @vented
+
+  // The account can't be balanced by blaming vents that are shut.
+  claim if @vents.roof == :shut and @vents.window == :shut {
+    @brought_in == old @brought_in and @vented == old @vented
+  }
 
   @stove.pass_minute(@outdoors.temperature)
   warm(edit @air, @stove.temperature, @outdoors.temperature)
+  for vent in Vent.all {
+    let_out = ventilate(edit @air[Int(vent.bay)], @outdoors, @vents.exchange(vent))
+    if let_out > 0 { @vented += let_out } else { @brought_in -= let_out }
+  }
+
   circulate(edit @air)
   dry_gear(edit @hooks, edit @air, @stove.temperature, @outdoors.temperature)
   settle(edit @air, edit @puddles, @outdoors.temperature)
@@ -116,6 +137,14 @@ fn warm(edit bays: [Air; bay_count], iron: Temperature, outdoors: Temperature) {
     heated = toward(bays[at].temperature, iron, bay.heating)
     bays[at].temperature = toward(heated, outdoors, bay.leak)
   }
+}
+
+// Returns the water that went out, which is negative if the night air was the moister.
+fn ventilate(edit inside: Air, outdoors: Air, exchange: Share) -> Int {
+  let_out = (inside.vapour - outdoors.vapour) * exchange / 1000
+  inside.vapour -= let_out
+  inside.temperature = toward(inside.temperature, outdoors.temperature, exchange / heat_inertia)
+  let_out
 }
 
 fn circulate(edit bays: [Air; bay_count]) {
@@ -136,7 +165,7 @@ fn circulate(edit bays: [Air; bay_count]) {
   }
 }
 
-fn mix_bays(edit bays: [Air; bay_count], a: Bay, b: Bay, heat_share: air.Share) {
+fn mix_bays(edit bays: [Air; bay_count], a: Bay, b: Bay, heat_share: Share) {
   claim water_in_air(bays) == water_in_air(old bays)
 
   bays.edit_two(

@@ -53,3 +53,57 @@ test "a walker takes their own gear, wherever it has been moved" {
   expect room.hooks.count(hook => hook is not none) == 1 and room.item_on(2).kind == :rain_coat
   expect room.worn_away == (160 + 650) * 850
 }
+
+test "an open vent trades warmth for drier gear and a drier floor" {
+  var shut = room_full_of(:rain_coat), aired = room_full_of(:rain_coat)
+  aired.turn_vent(each(Vent.all))
+  shut.tend_for(300)
+  aired.tend_for(300)
+  expect shut.vented == 0 and aired.vented > 300 * gram
+  expect aired.in_gear() < shut.in_gear() and aired.in_puddles() < shut.in_puddles()
+  expect aired.air_in(:over_stove).temperature < shut.air_in(:over_stove).temperature
+}
+
+test "a vent that's opened to warm fog brings water in" {
+  var room = Room(Air.with_humidity(13 * degree, 1000), 0)
+  before = room.brought_in
+  room.turn_vent(:window)
+  room.pass_minute()
+  expect room.vented == 0 and room.brought_in > before
+}
+
+type Celsius = Int where -20 <= it <= 15
+type Owner = Int where 0 <= it < 3
+
+type Chore =
+  | hang(Kind, Owner, Share)
+  | swap(Hook, Hook)
+  | take_down(Owner)
+  | feed
+  | turn(Vent)
+  | wait(u8)
+
+// Both are proved as well. This looks for a guard that fails, which the proofs leave open.
+test "whatever is done, the account balances and no air is overfull" (
+  celsius: Celsius,
+  humidity: Share,
+  chores: List<Chore>,
+) {
+  var room = Room(Air.with_humidity(celsius * degree, humidity), 100)
+  for chore in chores {
+    match chore {
+      :hang(kind, owner, wetness) => if room.hooks.any(hook => hook is none) {
+        room.hang(Item.new(kind, owner, wetness, celsius * degree))
+      }
+      :swap(a, b) => room.swap(a, b)
+      :take_down(owner) => _ = room.take_down(owner)
+      :feed => room.feed_stove() catch _ {}
+      :turn(vent) => room.turn_vent(vent)
+      :wait(minutes) => for _ in 0..Int(minutes) { room.pass_minute() }
+    }
+
+    held = room.in_gear() + room.worn_away + room.in_air() + room.in_puddles()
+    expect held + room.vented == room.brought_in
+    expect room.air.all(bay_air => bay_air.humidity_percent() <= 100)
+  }
+}
