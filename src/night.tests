@@ -1,0 +1,69 @@
+import random
+import ./evening { Weather, at_time, max_party }
+import ./plan { Bay }
+
+fn walker(name: Str, arrives: Minute, leaves: Minute) -> Walker {
+  Walker { name, arrives, leaves, gear: [:wool_socks, :leather_boots, :rain_coat], wetness: 850 }
+}
+
+fn night_with(walkers: List<Walker>) -> Night { Night(Evening { weather: :drizzle, walkers }, 30) }
+
+fn Night.things_hung(self) -> Int { @room.hooks.count(hook => hook is not none) }
+
+test "gear goes up when its walker arrives, and comes down when they leave" {
+  var night = night_with([walker("Ada", 0, 3), walker("Ben", 2, 4)])
+  expect night.things_hung() == 3 and night.pass_minute().is_empty()
+  expect night.pass_minute() is [:arrived(_)] and night.things_hung() == 6
+  expect night.pass_minute() is [:left(_)] and night.things_hung() == 3 and not night.is_over()
+  expect night.pass_minute() is [:left(_)] and night.things_hung() == 0 and night.is_over()
+}
+
+test "boots over a roaring stove creak in time to be saved, and then crack once" {
+  var night = night_with([walker("Ada", 0, at_time(6))])
+  night.swap(1, 2 * Int(Bay.over_stove))
+  var creaks = List<Minute>(), cracks = List<Minute>()
+  while not night.is_over() {
+    night.feed_stove() catch _ {}
+    for event in night.pass_minute() {
+      if event is :creaked(_) { creaks.push(night.time) }
+      if event is :cracked(_) { cracks.push(night.time) }
+    }
+  }
+
+  expect creaks.size == 1 and cracks.size == 1 and cracks[0] - creaks[0] >= 10
+}
+
+test "the keeper hears once that the fire has gone out" {
+  var night = night_with([walker("Ada", 0, at_time(6))]), heard = 0
+  while not night.is_over() {
+    heard += night.pass_minute().count(event => event is :fire_went_out)
+  }
+
+  expect heard == 1
+}
+
+test "everyone leaves on time with their own gear, however it's shuffled" (
+  seed: u32,
+  weather: Weather,
+) {
+  var rng = random.new(seed)
+  party_size = rng.between(1, max_party)
+  var night = Night(Evening(edit rng, weather, party_size), 30)
+  while not night.is_over() {
+    night.swap(rng.below(hook_count), rng.below(hook_count))
+    if rng.chance(0.05) {
+      night.feed_stove() catch _ {}
+    }
+
+    if rng.chance(0.02) { night.turn_vent(Vent.all[rng.below(2)]) }
+    for event in night.pass_minute() {
+      :left(departure) = event else continue
+      expect night.time == departure.walker.leaves
+      expect departure.gear.map(item => item.kind) == departure.walker.gear
+      expect departure.gear.all(item => night.owner_of(item) == departure.walker)
+    }
+  }
+
+  expect night.things_hung() == 0
+  expect Set.of(night.departures.map(departure => departure.walker.name)).size == party_size
+}
