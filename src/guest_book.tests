@@ -1,0 +1,83 @@
+import ./air { Air, Share }
+import ./evening { Walker }
+import ./gear { Kind }
+
+const pleasant = Air.with_humidity(22 * degree, 500)
+
+fn thing(kind: Kind, wetness: Share, celsius: Int = 20) -> Item {
+  Item.new(kind, 0, wetness, celsius * degree)
+}
+
+// The thing after hours at this temperature, in air that's kept as given.
+fn after_hanging(take item: Item, celsius: Int, around: Air, hours: Int) -> Item {
+  for _ in 0..hours * 60 {
+    var beside = around
+    item.pass_minute(edit beside, celsius * degree)
+  }
+
+  item
+}
+
+fn entry_for(gear: List<Item>, puddles: Int = 0, hearth_air: Air = pleasant) -> Entry {
+  walker = Walker {
+    name: "Ada",
+    arrives: 0,
+    leaves: 600,
+    gear: gear.map(item => item.kind),
+    wetness: 800,
+  }
+
+  entry(Departure { walker, gear, hearth_air, puddles })
+}
+
+test "dry gear earns five stars, and warm socks a word of thanks" {
+  gear = [thing(:wool_socks, 100, celsius: 30), thing(:leather_boots, 150), thing(:rain_coat, 0)]
+  expect entry_for(gear) == Entry {
+    name: "Ada",
+    stars: 5,
+    text: "Warm socks! Bliss. Boots dry to the toes. Coat light and dry.",
+  }
+}
+
+test "a damp thing costs one star and a wet thing two, down to the last star" {
+  expect entry_for([thing(:wool_socks, 160)]).stars == 4
+  expect entry_for([thing(:wool_socks, 410)]).stars == 3
+  expect entry_for([
+    thing(:wool_socks, 900),
+    thing(:canvas_boots, 900),
+    thing(:wool_coat, 900),
+  ]).stars == 1
+}
+
+test "a wet floor costs a star" {
+  expect entry_for([], puddles: 299 * gram) == Entry { name: "Ada", stars: 5, text: "" }
+  expect entry_for([], puddles: 300 * gram)
+    == Entry { name: "Ada", stars: 4, text: "Then I stepped in a puddle." }
+}
+
+test "cracked leather costs three stars, however dry it is" {
+  boots = after_hanging(thing(:leather_boots, 850), 55, pleasant, 10)
+  expect boots.dryness() is :dry
+  expect entry_for([boots]).stars == 2 and entry_for([boots]).text.contains("cooked my boots")
+}
+
+test "a dry outside doesn't fool anyone" {
+  boots = after_hanging(thing(:leather_boots, 850), 28, pleasant, 4)
+  expect entry_for([boots]).stars < 5
+    and entry_for([boots]).text == "Boots dry outside, a bog inside."
+}
+
+test "a walker notices when water has settled on a cold thing" {
+  socks = after_hanging(thing(:thin_socks, 50), 8, Air.with_humidity(22 * degree, 900), 2)
+  expect entry_for([socks]).text == "My socks hung in the cold and caught the dew."
+}
+
+test "a cold or a stuffy room gets a mention" {
+  expect entry_for([], hearth_air: Air.with_humidity(5 * degree, 950)).text.contains("stone cold")
+  expect entry_for([], hearth_air: Air.with_humidity(25 * degree, 950)).text.contains("Try a vent?")
+}
+
+// The table of remarks has nothing to say about cracked socks.
+test "no socks are leather" {
+  expect not Kind.all.any(kind => kind.shape == :socks and kind.is_leather)
+}
