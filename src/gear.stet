@@ -8,20 +8,20 @@ pub type Shape = socks | boots | coat
 // how fast the thing warms and cools.
 pub table Kind | title: Str | shape: Shape | is_leather: Bool | surface_grams: Int | core_grams: Int
     | wicking: Share | airing: Share | warming: Share {
-  thin_socks    | "thin socks"    | :socks | false | 50  | 30  | 40 | 16 | 200
-  wool_socks    | "wool socks"    | :socks | false | 50  | 110 | 9  | 16 | 120
-  canvas_boots  | "canvas boots"  | :boots | false | 90  | 180 | 7  | 24 | 50
-  leather_boots | "leather boots" | :boots | true  | 70  | 260 | 5  | 24 | 30
-  rain_coat     | "rain coat"     | :coat  | false | 170 | 50  | 30 | 60 | 200
-  wool_coat     | "wool coat"     | :coat  | false | 170 | 480 | 5  | 50 | 50
-  leather_coat  | "leather coat"  | :coat  | true  | 130 | 290 | 6  | 45 | 40
+  thin_socks    | "thin socks"    | :socks | false | 50  | 30  | 30 | 10 | 200
+  wool_socks    | "wool socks"    | :socks | false | 50  | 110 | 6  | 10 | 120
+  canvas_boots  | "canvas boots"  | :boots | false | 90  | 180 | 5  | 18 | 50
+  leather_boots | "leather boots" | :boots | true  | 70  | 260 | 5  | 18 | 30
+  rain_coat     | "rain coat"     | :coat  | false | 170 | 50  | 25 | 30 | 200
+  wool_coat     | "wool coat"     | :coat  | false | 170 | 480 | 4  | 36 | 50
+  leather_coat  | "leather coat"  | :coat  | true  | 130 | 290 | 5  | 28 | 40
 }
 
 // Leather is strained by any warmth above this while its core is wetter than its surface.
 pub const safe_for_leather = 30 * degree
 
-// Half an hour at 10° too warm cracks leather that's sodden inside and dry outside.
-const strain_that_cracks = 30 * 10 * degree
+// An hour at 10° too warm cracks leather that's sodden inside and dry outside.
+const strain_that_cracks = 60 * 10 * degree
 
 // Fibres hold on to their last water. Below this share, a surface dries more and more slowly.
 const clinging_share = 200

@@ -10,7 +10,7 @@ fn soaked(kind: Kind) -> Item { Item.new(kind, 0, 850, 5 * degree) }
 
 test "everything dries in a night of warm, dry air, and nothing cracks" {
   var item = soaked(each(Kind.all))
-  item.hang_in(28, 400, 600)
+  item.hang_in(28, 400, 720)
   expect item.dryness() is :dry and item.strain == 0
 }
 
@@ -33,8 +33,8 @@ test "thick things dry outside first" {
 
 test "thin socks dry before thick ones" {
   var thin = soaked(:thin_socks), thick = soaked(:wool_socks)
-  thin.hang_in(25, 500, 150)
-  thick.hang_in(25, 500, 150)
+  thin.hang_in(25, 500, 200)
+  thick.hang_in(25, 500, 200)
   expect thin.dryness() is :dry and thick.dryness() is :wet
 }
 

@@ -23,7 +23,7 @@ pub table Bay | title: Str | column: Column | is_high: Bool | leak: Share | heat
   over_stove  | "over the stove"      | 2 | true  | 8  | 12 | 100 | 70 | 0
   left_low    | "beside the stove"    | 1 | false | 6  | 2  | 150 | 70 | 0
   left_high   | "in the rafters"      | 1 | true  | 8  | 2  | 150 | 15 | 0
-  window_low  | "by the window"       | 0 | false | 18 | 0  | 550 | 0  | 250
+  window_low  | "by the window"       | 0 | false | 18 | 0  | 550 | 0  | 350
   window_high | "over the window"     | 0 | true  | 14 | 0  | 450 | 0  | 120
   hearth      | "on the hearth"       | 2 | false | 6  | 22 | 0   | 0  | 0
 }

@@ -14,7 +14,7 @@ const vapour_share = 150
 
 // The racks and rafters store heat, so fresh air cools a bay this many times slower than it dries
 // it.
-const heat_inertia = 4
+const heat_inertia = 2
 
 // By day the room is aired and mopped, and the stove takes the chill off it.
 const evening_temperature = 14 * degree
@@ -57,6 +57,11 @@ pub fn Room.new(outdoors: Air, logs: Size) -> Room {
 }
 
 pub fn Room.air_in(self, bay: Bay) -> Air { @air[Int(bay)] }
+
+// The temperature that gear in this bay is heading for, with the stove's glow and the wall's cold.
+pub fn Room.warmth_at(self, bay: Bay) -> Temperature {
+  warmth_in(bay, @air_in(bay), @stove.temperature, @outdoors.temperature)
+}
 
 pub fn Room.in_gear(self) -> Int { @hooks.sum(hook => water_on(hook)) }
 pub fn Room.in_air(self) -> Int { @air.sum(bay_air => bay_air.vapour) }
@@ -188,11 +193,12 @@ fn dry_gear(
     edit item = hooks[hook] else continue
     bay = bay_of(hook)
     edit beside = bays[Int(bay)]
-    item.pass_minute(
-      edit beside,
-      toward(toward(beside.temperature, iron, bay.glow), outdoors, bay.draught),
-    )
+    item.pass_minute(edit beside, warmth_in(bay, beside, iron, outdoors))
   }
+}
+
+fn warmth_in(bay: Bay, bay_air: Air, iron: Temperature, outdoors: Temperature) -> Temperature {
+  toward(toward(bay_air.temperature, iron, bay.glow), outdoors, bay.draught)
 }
 
 // What condenses in a bay runs down to the puddle below it, which only the low bay's air can dry.

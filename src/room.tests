@@ -37,7 +37,7 @@ test "water from wet gear ends up under the window and the stone wall" {
 
 test "moisture leaves the warm socks and settles on the cold ones" {
   var room = room_full_of(:thin_socks)
-  room.tend_for(180)
+  room.tend_for(240)
   expect room.item_on(2 * Int(Bay.over_stove)).wet_percent() < 40
   expect room.item_on(2 * Int(Bay.window_low)).wet_percent() > 85
 }
@@ -57,8 +57,8 @@ test "a walker takes their own gear, wherever it has been moved" {
 test "an open vent trades warmth for drier gear and a drier floor" {
   var shut = room_full_of(:rain_coat), aired = room_full_of(:rain_coat)
   aired.turn_vent(each(Vent.all))
-  shut.tend_for(300)
-  aired.tend_for(300)
+  shut.tend_for(420)
+  aired.tend_for(420)
   expect shut.vented == 0 and aired.vented > 300 * gram
   expect aired.in_gear() < shut.in_gear() and aired.in_puddles() < shut.in_puddles()
   expect aired.air_in(:over_stove).temperature < shut.air_in(:over_stove).temperature

@@ -10,8 +10,8 @@ pub table Vent | bay: Bay {
 // `exchange` is the share of the bay's air that's replaced in a minute.
 pub table Opening | exchange: Share {
   shut            | 0
-  ajar            | 70
-  wide            | 220
+  ajar            | 25
+  wide            | 160
 }
 
 table Opening.next(self) -> Opening {
@@ -53,6 +53,6 @@ test "a vent goes from shut to ajar to wide, and shuts again" {
 }
 
 test "a vent draws harder when the other is open too" {
-  expect Vents { roof: :ajar }.exchange(:roof) == 70
-  expect Vents { roof: :ajar, window: :ajar }.exchange(:roof) == 105
+  expect Vents { roof: :ajar }.exchange(:roof) == 25
+  expect Vents { roof: :ajar, window: :ajar }.exchange(:roof) == 37
 }

@@ -1,0 +1,121 @@
+// These play whole weeks, to check that care is rewarded and that each chore matters.
+import ./air { degree }
+import ./gear { Item, safe_for_leather }
+import ./plan { Hook, bay_of, hook_count }
+import ./vents { Opening, Vent }
+
+type Fire = untended | rationed | roaring
+type Airing = fixed(Opening) | judged
+data Keeper { arranges: Bool = true, fire: Fire = :rationed, airing: Airing = :judged }
+
+// Spreads the basket over what's left of the night.
+fn wants_log(night: Night, fire: Fire) -> Bool {
+  last = night.evening.walkers.map(walker => walker.leaves).max() else panic("nobody came")
+  stove = night.room.stove
+  match fire {
+    :untended => false
+    :roaring => true
+    :rationed => stove.fuel < min(stove.logs * 80_000 / (last - night.time) - 400, 1400)
+  }
+}
+
+fn set_vent(edit night: Night, vent: Vent, opening: Opening) {
+  while night.room.vents.opening(vent) != opening { night.turn_vent(vent) }
+}
+
+fn air_the_room(edit night: Night, airing: Airing) {
+  if airing is :fixed(opening) {
+    for vent in Vent.all { set_vent(edit night, vent, opening) }
+  } else {
+    humidity = night.room.air_in(:left_high).humidity_percent()
+    set_vent(edit night, :roof, if humidity > 50 { :wide } else { :ajar })
+    set_vent(edit night, :window, if humidity > 40 { :ajar } else { :shut })
+  }
+}
+
+fn urgency(night: Night, item: Item) -> Int {
+  if item.wet_percent() < 12 { return item.wet_percent() - 12 }
+  item.wet_percent() * 100_000 / item.kind.wicking / (night.owner_of(item).leaves - night.time)
+}
+
+// From the warmest hook down, hangs the most urgent thing that can stand the heat.
+fn arrange(edit night: Night) {
+  hooks = List
+    .filled_by(hook_count, hook => Hook(hook))
+    .sorted_by(hook => -night.room.warmth_at(bay_of(hook)))
+  for rank, hook in hooks {
+    is_hot = night.room.warmth_at(bay_of(hook)) > safe_for_leather + degree
+    best = hooks[rank..].max_by(other => match night.room.hooks[other] {
+      some(item) if is_hot and item.kind.is_leather and item.wet_percent() > 25 => -200
+      some(item) => urgency(night, item)
+      none => -100
+    })
+
+    if best is some(other) { night.swap(hook, other) }
+  }
+}
+
+fn keep_night(edit night: Night, keeper: Keeper) {
+  while not night.is_over() {
+    if wants_log(night, keeper.fire) {
+      night.feed_stove() catch _ {}
+    }
+
+    if night.time % 30 == 0 {
+      air_the_room(edit night, keeper.airing)
+      if keeper.arranges { arrange(edit night) }
+    }
+
+    _ = night.pass_minute()
+  }
+}
+
+fn keep_week(seed: Int, keeper: Keeper) -> Week {
+  var week = Week(seed)
+  loop {
+    keep_night(edit week.tonight, keeper)
+    if week.is_last_night() { return week }
+    week.begin_next_night()
+  }
+}
+
+// The share of the possible stars that a keeper earns over a few weeks.
+fn percent_earned(keeper: Keeper) -> Int {
+  scores = [1, 2, 3, 4].map(seed => keep_week(seed, keeper).score())
+  scores.sum(each_week => each_week.stars) * 100 / scores.sum(each_week => each_week.possible)
+}
+
+test "a careful keeper earns most of the stars" { expect percent_earned(Keeper {}) >= 85 }
+
+test "neglecting any one chore costs stars, and so does overdoing it" {
+  (lazy, percent_lost) = each(
+    (Keeper { arranges: false }, 15),
+    (Keeper { fire: :untended }, 50),
+    (Keeper { fire: :roaring }, 40),
+    (Keeper { airing: :fixed(:shut) }, 20),
+    (Keeper { airing: :fixed(:ajar) }, 10),
+    (Keeper { airing: :fixed(:wide) }, 5),
+  )
+  expect percent_earned(lazy) <= percent_earned(Keeper {}) - percent_lost
+}
+
+test "a seed always gives the same week, with every kind of weather once" (seed: Int) {
+  evenings = Week(seed).evenings
+  expect evenings == Week(seed).evenings and evenings[0].weather == :drizzle
+  expect Set.of(evenings.map(planned => planned.weather)).size == 7
+}
+
+test "the week has a page for each night, and an entry for each walker" {
+  week = keep_week(1, Keeper { fire: :untended })
+  expect week.pages().map(page => page.size) == [2, 3, 4, 4, 5, 5, 6]
+  expect week.score().possible == 145
+}
+
+test "logs that aren't burned are kept" {
+  expect keep_week(1, Keeper { fire: :untended }).tonight.room.stove.logs == 7 * daily_logs
+}
+
+test "the verdict follows the share of the stars" {
+  expect Score { stars: 145, possible: 145 }.verdict().contains("three passes")
+  expect Score { stars: 29, possible: 145 }.verdict().contains("drier outside")
+}
