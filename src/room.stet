@@ -63,6 +63,10 @@ pub fn Room.warmth_at(self, bay: Bay) -> Temperature {
   warmth_in(bay, @air_in(bay), @stove.temperature, @outdoors.temperature)
 }
 
+pub fn Room.is_condensing(self, bay: Bay) -> Bool {
+  @air_in(bay).vapour > capacity(coldest_surface(bay, @air_in(bay), @outdoors.temperature))
+}
+
 pub fn Room.in_gear(self) -> Int { @hooks.sum(hook => water_on(hook)) }
 pub fn Room.in_air(self) -> Int { @air.sum(bay_air => bay_air.vapour) }
 pub fn Room.in_puddles(self) -> Int { @puddles.sum() }
@@ -207,8 +211,12 @@ fn settle(edit bays: [Air; bay_count], edit puddles: [Milligrams; columns], outd
   claim every bay_air in bays { bay_air.vapour <= capacity(bay_air.temperature) }
 
   for at, bay in Bay.all {
-    surface = toward(bays[at].temperature, outdoors, bay.chill)
+    surface = coldest_surface(bay, bays[at], outdoors)
     if not bay.is_high { bays[at].take_up(edit puddles[bay.column], surface) }
     puddles[bay.column] += bays[at].condense(surface)
   }
+}
+
+fn coldest_surface(bay: Bay, bay_air: Air, outdoors: Temperature) -> Temperature {
+  toward(bay_air.temperature, outdoors, bay.chill)
 }

@@ -1,0 +1,233 @@
+// The picture of the room.
+import extra/tui { Frame, Style }
+import ./air { degree, gram }
+import ./evening { Weather }
+import ./night { Night }
+import ./plan { Bay, Hook, bay_of, hook_count }
+import ./sprites { Rgb, alarm, blend, color, sprite_width, water }
+import ./stove { Stove }
+import ./vents { Opening, Vent }
+import ./gear
+
+pub const width = 80
+pub const height = 13
+
+const sky_row = 0
+const roof_row = 1
+const floor_row = 12
+const wall_width = 2
+const bay_width = 15
+const bay_height = 5
+const right_wall = wall_width + plan.columns * bay_width
+
+const night_sky: Rgb = (8, 12, 30)
+const timber: Rgb = (120, 85, 55)
+const stone: Rgb = (105, 105, 115)
+const iron: Rgb = (125, 120, 120)
+const pale: Rgb = (220, 220, 225)
+const gold: Rgb = (255, 205, 80)
+
+fn ink(foreground: Rgb, background: Rgb) -> Style {
+  Style { color: color(foreground), background: color(background) }
+}
+
+fn left_of(bay: Bay) -> Int { wall_width + bay.column * bay_width }
+
+fn top_of(bay: Bay) -> Int {
+  roof_row + 1 + if bay.is_high { 0 } else { bay_height }
+}
+
+fn middle_of(bay: Bay) -> Int { left_of(bay) + bay_width / 2 }
+
+// A number below 100 that looks random, but is the same each time that a frame is drawn.
+fn speckle(a: Int, b: Int) -> Int {
+  mixed = (a *% 374_761_393) +% (b *% 668_265_263)
+  (((mixed ^ (mixed >> 13)) *% 1_274_126_177) >> 16).floor_mod(100)
+}
+
+// A bay is blue when it's cold, and reddens as it warms.
+fn glow(night: Night, bay: Bay) -> Rgb {
+  celsius = night.room.warmth_at(bay) / degree
+  if celsius < 22 {
+    blend((14, 26, 54), (40, 32, 36), (celsius - 10) * 8)
+  } else {
+    blend((40, 32, 36), (105, 36, 16), (celsius - 22) * 4)
+  }
+}
+
+// `lifted` is the hook whose gear the keeper has hold of.
+pub fn draw(edit frame: Frame, night: Night, cursor: Hook, lifted: Hook?) {
+  draw_sky(edit frame, night)
+  draw_walls(edit frame, night)
+  for bay in Bay.all { draw_bay(edit frame, night, bay) }
+  draw_stove(edit frame, night)
+  for hook in 0..hook_count {
+    draw_hook(edit frame, night, hook, hook == cursor, lifted == hook)
+  }
+
+  for vent in Vent.all { draw_vent(edit frame, night, vent) }
+  draw_floor(edit frame, night)
+}
+
+table falling(weather: Weather) -> (Str, Int) {
+  :drizzle => ("'", 12)
+  :rain    => ("/", 35)
+  :sleet   => (";", 25)
+  :snow    => ("*", 20)
+  :frost   => ("·", 8)
+  :fog     => ("░", 70)
+  :breeze  => ("~", 10)
+}
+
+fn draw_sky(edit frame: Frame, night: Night) {
+  sky = blend(night_sky, (85, 105, 150), (night.time - evening.at_time(5)) * 100 / 180)
+  (mark, percent) = falling(night.evening.weather)
+  for column in 0..width {
+    is_marked = speckle(column + night.time / 3, 0) < percent
+    frame.put(column, sky_row, if is_marked { mark } else { " " }, ink((140, 160, 195), sky))
+  }
+
+  smoke = "▒░░".char_list().first_items(night.room.stove.fuel.ceil_div(stove.log_weight))
+  frame.put(middle_of(:hearth), sky_row, "█", ink(iron, sky))
+  for at, puff in smoke {
+    frame.put(middle_of(:hearth) + 1 + at, sky_row, "{puff}", ink(pale, sky))
+  }
+}
+
+// The window and the stone wall run with water while the air is giving it back to them.
+fn draw_walls(edit frame: Frame, night: Night) {
+  frame.put(0, roof_row, "▄▀".repeat(width / 2), ink(timber, (85, 58, 38)))
+  for bay in [Bay.window_high, Bay.window_low, Bay.door_high, Bay.door_low] {
+    is_streaming = night.room.is_condensing(bay)
+    for row in top_of(bay)..top_of(bay) + bay_height {
+      drip = if is_streaming and (row - night.time / 2).floor_mod(3) == 0 { "╏" } else { " " }
+      if bay.column == 0 {
+        frame.put(0, row, "║{drip}", ink((170, 215, 255), (35, 60, 105)))
+      } else if bay.is_high {
+        frame.put(
+          right_wall,
+          row,
+          if row % 2 == 0 { "{drip}┬┴" } else { "{drip}┴┬" },
+          ink((170, 195, 225), stone),
+        )
+      } else {
+        frame.put(
+          right_wall,
+          row,
+          if row == top_of(bay) + 2 { "{drip}●│" } else { "{drip} │" },
+          ink((170, 195, 225), (85, 58, 38)),
+        )
+      }
+    }
+  }
+}
+
+// The air, misty as it fills, and the rail with its readings.
+fn draw_bay(edit frame: Frame, night: Night, bay: Bay) {
+  background = glow(night, bay)
+  humidity = night.room.air_in(bay).humidity_percent()
+  mist = ink(blend(background, pale, 35), background)
+  for row in top_of(bay)..top_of(bay) + bay_height {
+    for column in left_of(bay)..left_of(bay) + bay_width {
+      density = humidity - 50 - speckle(column, row + night.time / 4)
+      frame.put(column, row, if density > 20 { "░" } else if density > 0 { "·" } else { " " }, mist)
+    }
+  }
+
+  if bay is :hearth { return }
+  warmth = night.room.warmth_at(bay)
+  frame.put(left_of(bay), top_of(bay), "━".repeat(bay_width), ink(timber, background))
+  heat = ink(if warmth > gear.safe_for_leather { (255, 160, 90) } else { pale }, background)
+  frame.put(middle_of(bay) - 4, top_of(bay), "{warmth / degree}° ".pad_start(5), heat)
+  frame.put(middle_of(bay) + 1, top_of(bay), "{humidity}% ", ink((150, 190, 245), background))
+}
+
+fn draw_stove(edit frame: Frame, night: Night) {
+  hot_iron = blend(iron, (235, 90, 45), (night.room.stove.temperature / degree - 80) / 2)
+  for row in top_of(:over_stove)..top_of(:hearth) {
+    frame.put(middle_of(:hearth), row, "┃", ink(hot_iron, glow(night, :over_stove)))
+  }
+
+  (left, top) = (left_of(:hearth) + 2, top_of(:hearth))
+  for row, line in ["     ┃     ", "▄▄▄▄███▄▄▄▄", "█         █", "█         █", "█▀▀▀▀▀▀▀▀▀█"] {
+    frame.put(left, top + row, line, ink(hot_iron, glow(night, :hearth)))
+  }
+
+  for column in 1..10 {
+    eighths = flame_height(night.room.stove, column, night.time)
+    frame.put(left + column, top + 2, block(eighths - 8), ink((255, 120, 30), (20, 8, 5)))
+    frame.put(left + column, top + 3, block(eighths), ink((255, 185, 50), (20, 8, 5)))
+  }
+}
+
+// In eighths of a row. Flames are tallest in the middle.
+fn flame_height(fire: Stove, column: Int, time: Int) -> Int {
+  if fire.fuel == 0 { return 0 }
+  1 + fire.fuel * (60 + speckle(column, time)) * (6 - (column - 5).abs()) / 110_000
+}
+
+fn block(eighths: Int) -> Str {
+  [" ", "▁", "▂", "▃", "▄", "▅", "▆", "▇", "█"][eighths.clamp(0, 8)]
+}
+
+fn draw_hook(edit frame: Frame, night: Night, hook: Hook, is_chosen: Bool, is_lifted: Bool) {
+  bay = bay_of(hook)
+  (left, top) = (left_of(bay) + 1 + hook % 2 * (sprite_width + 1), top_of(bay) + 1)
+  background = glow(night, bay)
+  var label = if is_chosen { " here " } else { "" }, label_color = pale
+  if night.room.hooks[hook] is some(item) {
+    sprites.draw_item(edit frame, left, top, item, background)
+    label = "{night.owner_of(item).name}{sprites.leather_mark(item)}{sprites.wetness_mark(item)}"
+    if item.dryness() is :dry { label_color = (140, 225, 140) }
+    if item.is_rushed() or item.is_cracked() { label_color = alarm }
+  } else {
+    frame.put(left + 2, top, "╯", ink(timber, background))
+  }
+
+  style = ink(if is_lifted { gold } else { label_color }, background)
+  frame.put(left, top + 3, label, Style {
+    ..style,
+    reverse: is_chosen,
+    underline: is_lifted,
+    bold: is_lifted,
+  })
+}
+
+table slats(opening: Opening) -> Str {
+  :shut => "═════"
+  :ajar => "/////"
+  :wide => "│ │ │"
+}
+
+fn draw_vent(edit frame: Frame, night: Night, vent: Vent) {
+  opening = night.room.vents.opening(vent)
+  style = ink(pale, night_sky)
+  gust = if night.time % 2 == 0 { "≈ " } else { " ≈" }
+  draught = gust.repeat(Int(opening))
+  match vent {
+    :roof => {
+      frame.put(middle_of(vent.bay) - 3, roof_row, "▐{slats(opening)}▌", style)
+      frame.put(middle_of(vent.bay) - Int(opening), sky_row, draught, style)
+    }
+    :window => for row in 0..2 * Int(opening) {
+      frame.put(0, top_of(vent.bay) + bay_height - 1 - row, gust, style)
+    }
+  }
+}
+
+// A puddle spreads by a cell for each 20 grams, and deepens once it has filled its bay.
+fn draw_floor(edit frame: Frame, night: Night) {
+  boards: Rgb = (85, 58, 38)
+  frame.put(0, floor_row, "       │".repeat(width / 8), ink(timber, boards))
+  for column, puddle in night.room.puddles {
+    cells = puddle / (20 * gram)
+    spread = min(cells, bay_width)
+    left = wall_width + column * bay_width + (bay_width - spread) * column / (plan.columns - 1)
+    frame.put(
+      left,
+      floor_row,
+      (if cells > bay_width { "█" } else { "▀" }).repeat(spread),
+      ink(water, boards),
+    )
+  }
+}

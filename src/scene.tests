@@ -1,0 +1,59 @@
+import ./evening { Evening, Walker }
+
+fn sleety_night() -> Night {
+  gear: List<gear.Kind> = [:wool_socks, :leather_boots, :rain_coat]
+  walkers = ["Ada", "Ben"].map(name => Walker { name, arrives: 0, leaves: 700, gear, wetness: 850 })
+  Night(Evening { weather: :sleet, walkers }, 20)
+}
+
+fn picture(night: Night, cursor: Hook = 0) -> Frame {
+  var frame = Frame.new((width, height))
+  draw(edit frame, night, cursor, none)
+  frame
+}
+
+fn row_of(night: Night, row: Int) -> Text { picture(night).text().lines()[row] }
+
+fn Night.stoke_for(edit self, minutes: Int, below_fuel: Int = 2000) {
+  for _ in 0..minutes {
+    if @room.stove.fuel < below_fuel { @feed_stove() }
+    _ = @pass_minute()
+  }
+}
+
+test "each thing is labelled with its owner and wetness, and each rail with its readings" {
+  night = sleety_night()
+  expect row_of(night, 11).contains("Ada 85 Ada 85") and row_of(night, 6).contains("Ada 85 Ben 85")
+  expect row_of(night, 7).contains("━ 11° 49% ━")
+}
+
+test "the cursor's label is the only thing in reverse video" {
+  highlighted = picture(sleety_night(), each(3, 17))
+    .runs()
+    .flat_map(row => row.filter(run => run.style.reverse))
+  expect highlighted.size == 1 and highlighted[0].text is "Ben 85" | " here "
+}
+
+test "the roof vent's slats turn" {
+  var night = sleety_night()
+  for expected in ["═════", "/////", "│ │ │"] {
+    expect row_of(night, roof_row).contains(expected)
+    night.turn_vent(:roof)
+  }
+}
+
+test "a shut room shows drips and puddles" {
+  var night = sleety_night()
+  expect not picture(night).text().contains("╏") and not row_of(night, floor_row).contains("▀")
+  night.stoke_for(200, below_fuel: 300)
+  expect picture(night).text().contains("║╏") and row_of(night, floor_row).contains("▀")
+}
+
+test "leather is marked as it strains, and when it has cracked" {
+  var night = sleety_night()
+  night.swap(1, 2 * Int(Bay.over_stove))
+  night.stoke_for(50)
+  expect row_of(night, 6).contains("Ada!")
+  night.stoke_for(100)
+  expect row_of(night, 6).contains("Ada╳") and row_of(night, 4).contains("█╳╳█")
+}
