@@ -5,9 +5,9 @@ import ./air { Temperature, degree, toward }
 pub const log_weight = 1000
 pub const firebox_logs = 3
 
-// A minute burns this share of the fuel, in thousandths, and embers burn at least this many grams.
-const burning_rate = 12
-const ember_grams = 6
+// A minute burns a few grams as embers, and this share of the fuel as flame, in thousandths.
+const ember_grams = 7
+const burning_rate = 6
 
 const heat_per_gram = 9 * degree
 const iron_warming_rate = 80
@@ -43,7 +43,7 @@ pub fn Stove.feed(edit self) {
 }
 
 pub fn Stove.pass_minute(edit self, outdoors: Temperature) {
-  burned = min(max(@fuel * burning_rate / 1000, ember_grams), @fuel)
+  burned = min(ember_grams + @fuel * burning_rate / 1000, @fuel)
   @fuel -= burned
   @temperature = toward(@temperature, outdoors + burned * heat_per_gram, iron_warming_rate)
 }

@@ -20,7 +20,7 @@ test "a fuller stove is hotter" {
   high.feed()
   low.burn_for(30)
   high.burn_for(30)
-  expect high.temperature > low.temperature + 50 * degree
+  expect high.temperature > low.temperature + 40 * degree
 }
 
 test "a stove that's left goes out and cools, and a log lights it again" {

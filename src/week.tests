@@ -15,7 +15,7 @@ fn wants_log(night: Night, fire: Fire) -> Bool {
   match fire {
     :untended => false
     :roaring => true
-    :rationed => stove.fuel < min(stove.logs * 80_000 / (last - night.time) - 400, 1400)
+    :rationed => stove.fuel <= (stove.logs * 166_000 / (last - night.time) - 1500).clamp(0, 1400)
   }
 }
 
