@@ -20,6 +20,8 @@ pub fn entry(departure: Departure) -> Entry {
   }
 }
 
+pub fn star_row(earned: Int) -> Text { "★".repeat(earned) + "☆".repeat(max_stars - earned) }
+
 table dampness_cost(dryness: Dryness) -> Int {
   :dry  => 0
   :damp => 1
