@@ -16,16 +16,16 @@ pub type Hook = Int where 0 <= it < hook_count
 // The bays are in the order that walkers fill them, from the door. The stove's has no hooks.
 pub table Bay | title: Str | column: Column | is_high: Bool | leak: Share | heating: Share
     | chill: Share | glow: Share | draught: Share {
-  door_low    | "by the door"         | 4 | false | 16 | 0  | 400 | 0  | 200
-  door_high   | "over the door"       | 4 | true  | 14 | 0  | 350 | 0  | 100
-  right_low   | "beside the stove"    | 3 | false | 6  | 2  | 150 | 70 | 0
-  right_high  | "under the roof vent" | 3 | true  | 8  | 2  | 150 | 15 | 0
-  over_stove  | "over the stove"      | 2 | true  | 8  | 12 | 100 | 70 | 0
-  left_low    | "beside the stove"    | 1 | false | 6  | 2  | 150 | 70 | 0
-  left_high   | "in the rafters"      | 1 | true  | 8  | 2  | 150 | 15 | 0
-  window_low  | "by the window"       | 0 | false | 18 | 0  | 550 | 0  | 350
-  window_high | "over the window"     | 0 | true  | 14 | 0  | 450 | 0  | 120
-  hearth      | "on the hearth"       | 2 | false | 6  | 22 | 0   | 0  | 0
+  door_low    | "by the door"     | 4 | false | 16 | 0  | 400 | 0  | 200
+  door_high   | "over the door"   | 4 | true  | 14 | 0  | 350 | 0  | 100
+  right_low   | "by the stove"    | 3 | false | 6  | 2  | 150 | 70 | 0
+  right_high  | "under the vent"  | 3 | true  | 8  | 2  | 150 | 15 | 0
+  over_stove  | "over the stove"  | 2 | true  | 8  | 12 | 100 | 70 | 0
+  left_low    | "by the stove"    | 1 | false | 6  | 2  | 150 | 70 | 0
+  left_high   | "in the rafters"  | 1 | true  | 8  | 2  | 150 | 15 | 0
+  window_low  | "by the window"   | 0 | false | 18 | 0  | 550 | 0  | 350
+  window_high | "over the window" | 0 | true  | 14 | 0  | 450 | 0  | 120
+  hearth      | "on the hearth"   | 2 | false | 6  | 22 | 0   | 0  | 0
 }
 
 // Each bay has two hooks.

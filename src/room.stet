@@ -67,6 +67,14 @@ pub fn Room.is_condensing(self, bay: Bay) -> Bool {
   @air_in(bay).vapour > capacity(coldest_surface(bay, @air_in(bay), @outdoors.temperature))
 }
 
+// From socks to coat.
+pub fn Room.gear_of(self, owner: Size) -> List<Item> {
+  @hooks
+    .filter_map(hook => hook)
+    .filter(item => item.owner == owner)
+    .sorted_by(item => Int(item.kind))
+}
+
 pub fn Room.in_gear(self) -> Int { @hooks.sum(hook => water_on(hook)) }
 pub fn Room.in_air(self) -> Int { @air.sum(bay_air => bay_air.vapour) }
 pub fn Room.in_puddles(self) -> Int { @puddles.sum() }

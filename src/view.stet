@@ -1,9 +1,11 @@
 // What the screen shows, and what each key does.
 import extra/term_ui as ui
 import extra/tui { Key, Style }
+import ./account { Account }
 import ./app { App, Pace }
 import ./cursor { Direction }
 import ./evening { clock }
+import ./panels
 import ./scene
 
 // This runs again after every key or timer, so the state changes only inside a handler.
@@ -23,6 +25,8 @@ fn night_screen(state: App) {
     height: :fixed(scene.height),
     (edit frame) => scene.draw(edit frame, state.night(), state.cursor, state.lifted),
   )
+  panels.show(state.night(), state.cursor)
+  ui.label(Account.of(state.night().room).line(), style: Style { color: :cyan })
   ui.label(state.notice.text, style: Style {
     color: if state.notice.is_warning { :red } else { :usual },
     bold: true,

@@ -97,3 +97,26 @@ test "a walker takes a thing even from the keeper's hands" {
   while not game.state.night().is_over() { _ = game.run_until_stopped() }
   expect game.state.lifted is none
 }
+
+test "the panels show who's in, who's due, and both layers of the chosen thing" {
+  var game = Game()
+  screen = game.press("l")
+  [first, second] = game.state.night().evening.walkers else panic("the first night has two")
+  expect screen.contains("{first.name} off {clock(first.leaves)}  socks {first.wetness / 10}")
+  expect screen.contains("{second.name} off {clock(second.leaves)}  due in at")
+  expect ["outside ■", "inside  ■", "strain  ·", "10 logs left", "roof vent shut"].all(
+    part => screen.contains(part)
+  )
+  expect game.press("hhh").contains("An empty hook")
+}
+
+test "the water on the screen adds up, all night" {
+  var game = Game()
+  _ = game.press("r")
+  while not game.state.night().is_over() {
+    line = game.run_until_stopped().lines().first_where(row => row.starts_with("Water "))
+      else panic("there's no account")
+    grams = line.words().filter_map(word => word.to_int())
+    expect grams.size == 6 and grams[0] == grams[1..].sum()
+  }
+}

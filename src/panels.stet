@@ -1,0 +1,146 @@
+// The readings under the picture: the stove and vents, the walkers, and the chosen hook.
+import extra/term_ui as ui
+import extra/tui { Color, Run, Style }
+import ./air { Air, degree }
+import ./app
+import ./evening { Walker, clock, max_party }
+import ./gear { Dryness, Item, dryness_at }
+import ./guest_book
+import ./night { Night }
+import ./plan { Hook, bay_of }
+import ./sprites
+import ./stove { firebox_logs, log_weight }
+
+const faint = Style { dim: true }
+const key_style = Style { color: :yellow, bold: true }
+
+fn plain(text: Str) -> Run { Run { text } }
+fn tinted(text: Str, color: Color) -> Run { Run { text, style: Style { color } } }
+fn line(runs: List<Run>) { ui.styled_text(runs, wraps: false) }
+
+// Anything above nothing shows at least one cell.
+fn gauge(percent: Int, cells: Int, color: Color) -> List<Run> {
+  filled = (percent * cells).ceil_div(100)
+  [tinted("■".repeat(filled), color), Run { text: "·".repeat(cells - filled), style: faint }]
+}
+
+pub fn show(night: Night, chosen: Hook) {
+  controls(night)
+  ui.row(height: :fixed(max_party), () => {
+    ui.column(
+      width: :fixed(43),
+      () => for owner, walker in night.evening.walkers { walker_line(night, owner, walker) },
+    )
+    ui.separator()
+    ui.column(width: :fill, padding: (1, 0), () => inspector(night, chosen))
+  })
+}
+
+fn controls(night: Night) {
+  room = night.room
+  fire = gauge((room.stove.fuel * 100).ceil_div(firebox_logs * log_weight), 9, :red)
+  line(
+    [Run { text: "f", style: key_style }, plain(" feed stove ")] + fire + [
+      plain(" {room.stove.logs.with_noun("log", "logs")} left".pad_end(17)),
+      Run { text: "r", style: key_style },
+      plain(" roof vent {room.vents.roof}   "),
+      Run { text: "w", style: key_style },
+      plain(" window {room.vents.window}"),
+    ]
+  )
+}
+
+table dryness_color(dryness: Dryness) -> Color {
+  :dry  => :green
+  :damp => :cyan
+  :wet  => :blue
+}
+
+fn walker_line(night: Night, owner: Size, walker: Walker) {
+  if night.time < walker.arrives {
+    return ui.label(
+      "{walker.name} off {clock(walker.leaves)}  due in at {clock(walker.arrives)}",
+      style: faint,
+    )
+  }
+
+  if night.departures.first_where(departure => departure.walker == walker) is some(gone) {
+    stars = guest_book.star_row(guest_book.entry(gone).stars)
+    return line([Run { text: "{walker.name} has gone   ", style: faint }, tinted(stars, :yellow)])
+  }
+
+  is_soon = walker.leaves - night.time <= 60
+  var runs: List<Run> = [
+    plain("{walker.name} "),
+    tinted("off {clock(walker.leaves)}", if is_soon { :yellow } else { :usual }),
+  ]
+  for item in night.room.gear_of(owner) {
+    runs.push(plain("  {item.kind.shape}"))
+    runs.push(tinted(sprites.leather_mark(item), :red))
+    runs.push(tinted(sprites.wetness_mark(item), dryness_color(item.dryness())))
+  }
+
+  line(runs)
+}
+
+fn inspector(night: Night, hook: Hook) {
+  bay = bay_of(hook)
+  beside = night.room.air_in(bay)
+  hung = night.room.hooks[hook]
+  ui.label(
+    if hung is some(item) {
+      "{app.title_of(night, item)}, at {item.temperature / degree}°"
+    } else {
+      "An empty hook"
+    },
+    style: Style { bold: true },
+  )
+  ui.label("Air {bay.title}: {beside.temperature / degree}°, {beside.humidity_percent()}% full")
+
+  item = hung else return
+  layer_line("outside", item.surface_percent(), dryness_color(dryness_at(item.surface_percent())))
+  layer_line("inside", item.core_percent(), dryness_color(dryness_at(item.core_percent())))
+  if item.kind.is_leather { layer_line("strain", item.strain_percent(), :red) }
+
+  prospect = outlook(item, beside)
+  ui.label(prospect.text, style: Style { color: prospect.color })
+}
+
+fn layer_line(title: Str, percent: Int, color: Color) {
+  line([plain(title.pad_end(8))] + gauge(percent, 20, color) + [plain("{percent}%".pad_start(5))])
+}
+
+table Outlook | text: Str                            | color: Color {
+  cracked     | "Cracked beyond mending."            | :red
+  rushed      | "Too hot! The leather is straining." | :red
+  dry         | "Dry through."                       | :green
+  gathering   | "Water is settling on it."           | :magenta
+  wet_inside  | "Dry outside. The inside is slow."   | :cyan
+  stalled     | "Hardly drying. The air's too full." | :magenta
+  drying      | "Drying."                            | :cyan
+}
+
+// Less than this in a minute wouldn't dry a pair of socks overnight.
+const slow_milligrams = 100
+
+// This tries a minute on a copy, so that it can't disagree with what the room does.
+fn outlook(item: Item, beside: Air) -> Outlook {
+  if item.is_cracked() { return :cracked }
+  if item.is_rushed() { return :rushed }
+  if item.dryness() is :dry { return :dry }
+
+  var later = copy item, later_air = beside
+  later.pass_minute(edit later_air, item.temperature)
+  lost = item.water() - later.water()
+  if lost < 0 { return :gathering }
+  if dryness_at(item.surface_percent()) is :dry { return :wet_inside }
+  if lost < slow_milligrams { :stalled } else { :drying }
+}
+
+test "the outlook says what the air is doing to a thing" {
+  warm = Item.new(:wool_socks, 0, 800, 20 * degree)
+  cold = Item.new(:wool_socks, 0, 800, 5 * degree)
+  expect outlook(warm, Air.with_humidity(20 * degree, 500)) == :drying
+  expect outlook(warm, Air.with_humidity(20 * degree, 1000)) == :stalled
+  expect outlook(cold, Air.with_humidity(20 * degree, 800)) == :gathering
+}
