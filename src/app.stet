@@ -16,20 +16,35 @@ pub table Pace | beat: Duration | mark: Str {
 
 pub data Notice { text: Text, is_warning: Bool = false }
 
+pub type Stage = evening | night | guest_book | week_end
+
 pub data App {
   week: Week,
+  stage: Stage = :evening,
   cursor: Hook = 0,
   // A thing that's been picked up stays on its hook, and dries there, until it's put down.
   lifted: Hook? = none,
   pace: Pace = :steady,
   is_paused: Bool = true,
-  notice: Notice,
+  notice: Notice = Notice { text: "" },
 }
 
-pub fn App.new(seed: Int) -> App {
-  App {
-    week: Week(seed),
-    notice: Notice { text: "Arrange the racks, then press Space to let the night run." },
+pub fn App.new(seed: Int) -> App { App { week: Week(seed) } }
+
+// Goes on from a page to whatever follows it. A night goes on only by running its course.
+pub fn App.turn_page(edit self) {
+  match @stage {
+    :evening => {
+      (@stage, @cursor, @is_paused) = (:night, 0, true)
+      @announce("The first walker is in. Arrange the racks, then press Space to run.", false)
+    }
+    :night => {}
+    :guest_book if @week.is_last_night() => @stage = :week_end
+    :guest_book => {
+      @week.begin_next_night()
+      @stage = :evening
+    }
+    :week_end => self = App(@week.seed +% 1)
   }
 }
 
@@ -65,6 +80,7 @@ pub fn App.pass_minute(edit self) {
 
   // Its owner may have taken what the keeper had hold of.
   if @held() is none { @lifted = none }
+  if @night().is_over() { @stage = :guest_book }
   if events.is_empty() { return }
 
   // What stops the clock is told first, since there may not be room for it all.

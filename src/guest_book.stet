@@ -88,22 +88,22 @@ fn finding(item: Item) -> Finding {
 
 table remark(shape: Shape, found: Finding) -> Str {
   :socks | :cracked    => never
-  :socks | :wet_inside => "The socks felt dry until I stood in them."
-  :socks | :dewy       => "My socks hung in the cold and caught the dew."
+  :socks | :wet_inside => "Socks seemed dry till I stood in them."
+  :socks | :dewy       => "My socks hung cold and caught the dew."
   :socks | :damp       => "Clammy socks. Blisters by noon."
   :socks | :wet        => "I had to wring out my socks."
   :socks | :toasty     => "Warm socks! Bliss."
   :socks | :dry        => "Dry socks."
-  :boots | :cracked    => "You cooked my boots, and the leather has split!"
+  :boots | :cracked    => "You cooked my boots, and they split!"
   :boots | :wet_inside => "Boots dry outside, a bog inside."
-  :boots | :dewy       => "My boots hung so cold that they gathered water."
+  :boots | :dewy       => "My boots hung cold and gathered water."
   :boots | :damp       => "The boots were still damp."
   :boots | :wet        => "My boots still squelch."
   :boots | :toasty     => "Boots like fresh loaves."
   :boots | :dry        => "Boots dry to the toes."
-  :coat  | :cracked    => "My good leather coat is cracked from the heat!"
-  :coat  | :wet_inside => "The coat looked dry, but its lining wasn't."
-  :coat  | :dewy       => "Everyone's steam settled on my cold coat."
+  :coat  | :cracked    => "The heat has cracked my good coat!"
+  :coat  | :wet_inside => "Coat looked dry. The lining wasn't."
+  :coat  | :dewy       => "All the steam settled on my cold coat."
   :coat  | :damp       => "A damp coat, and a long ridge ahead."
   :coat  | :wet        => "My coat weighs as much as a sheep."
   :coat  | :toasty     => "My coat was like a hug."

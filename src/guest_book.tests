@@ -1,3 +1,4 @@
+import extra/term_ui as ui
 import ./air { Air, Share }
 import ./evening { Walker }
 import ./gear { Kind }
@@ -69,7 +70,7 @@ test "a dry outside doesn't fool anyone" {
 
 test "a walker notices when water has settled on a cold thing" {
   socks = after_hanging(thing(:thin_socks, 50), 8, Air.with_humidity(22 * degree, 900), 2)
-  expect entry_for([socks]).text == "My socks hung in the cold and caught the dew."
+  expect entry_for([socks]).text == "My socks hung cold and caught the dew."
 }
 
 test "a cold or a stuffy room gets a mention" {
@@ -80,4 +81,17 @@ test "a cold or a stuffy room gets a mention" {
 // The table of remarks has nothing to say about cracked socks.
 test "no socks are leather" {
   expect not Kind.all.any(kind => kind.shape == :socks and kind.is_leather)
+}
+
+// The page has three rows of 65 columns for each entry.
+test "the longest entries fit on the page" {
+  socks = remark(:socks, each(Finding.all.filter(found => found != :cracked)))
+  gear = [socks, remark(:boots, each(Finding.all)), remark(:coat, each(Finding.all))]
+  room = entry_for([], puddles: wet_floor, hearth_air: Air.with_humidity(25 * degree, 950)).text
+  var session = ui.Session.new((65, 3))
+  frame = session.render((edit provider) => with ui.View = edit provider {
+    ui.text("{gear.join(" ")} {room}")
+  })
+
+  expect frame.text().contains("vent?")
 }

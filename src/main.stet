@@ -11,7 +11,7 @@ import ./view
 
 // Keep a mountain hut's drying room for a week. Press ? in the game for help.
 data Options {
-  seed: u32?,  // play the week that has this number
+  seed: Int?,  // play the week that has this number
 }
 
 Options is cli.Cli { seed as "--seed N" }
@@ -39,7 +39,7 @@ fn run_on_screen(edit app: App) -> ui.Ending {
 
 fn main() -> u8 {
   options = cli.read<Options>("drying-room") catch e { return cli.report(e) }
-  var app = App.new(if options.seed is some(seed) { Int(seed) } else { Random.below(random_weeks) })
+  var app = App.new(options.seed else Random.below(random_weeks))
   ending = run_on_screen(edit app) catch e {
     return io.report(1, "drying-room: can't use the terminal: {e}")
   }

@@ -21,7 +21,7 @@ fn last_screen() -> Text {
 test "q quits, and the terminal is put back" {
   // If the q were lost, the program would rightly keep running.
   run_as_written()
-  Stdin.after(1s, "f")
+  Stdin.after(1s, "\rf")
   Stdin.after(2s, "q")
   expect main() == 0 and Terminal.mode is :normal
   expect last_screen().contains("A log goes in.")

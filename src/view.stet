@@ -5,18 +5,32 @@ import ./account { Account }
 import ./app { App, Pace }
 import ./cursor { Direction }
 import ./evening { clock }
+import ./pages
 import ./panels
 import ./scene
 
 // This runs again after every key or timer, so the state changes only inside a handler.
 pub fn show(edit state: App) {
-  night_screen(state)
-  night_keys(edit state)
-  if not state.is_paused and not state.night().is_over() and ui.every("minute", state.pace.beat) {
-    state.pass_minute()
+  match state.stage {
+    :evening => pages.evening_page(state.week)
+    :night => night_screen(state)
+    :guest_book => pages.guest_book_page(state.week)
+    :week_end => pages.week_end_page(state.week)
+  }
+
+  if state.stage is :night {
+    night_keys(edit state)
+    if not state.is_paused and ui.every("minute", state.pace.beat) { state.pass_minute() }
+  } else if ui.is_pressed(page_key(state.stage)) {
+    state.turn_page()
   }
 
   if ui.is_pressed(:char('q')) { ui.quit() }
+}
+
+// The guest book opens by itself, so a key that was meant for the racks mustn't close it.
+fn page_key(stage: app.Stage) -> Key {
+  if stage is :guest_book { :char('n') } else { :enter }
 }
 
 fn night_screen(state: App) {

@@ -2,12 +2,22 @@
 import ./plan { Bay }
 import ./gear
 import ./vents
+import ./guest_book
 
 const escape = "\x1b"
 
 type Game { state: App, session: ui.Session }
 
-fn Game.new() -> Game { Game { state: App(1), session: ui.Session.new((80, 24)) } }
+fn Game.at_start(seed: Int = 1) -> Game {
+  Game { state: App(seed), session: ui.Session.new((80, 24)) }
+}
+
+// A game whose first night has begun.
+fn Game.new() -> Game {
+  var game = Game.at_start()
+  _ = game.press("\r")
+  game
+}
 
 // Returns the screen after these keys.
 fn Game.press(edit self, keys: Str) -> Text {
@@ -114,9 +124,40 @@ test "the water on the screen adds up, all night" {
   var game = Game()
   _ = game.press("r")
   while not game.state.night().is_over() {
-    line = game.run_until_stopped().lines().first_where(row => row.starts_with("Water "))
+    line = game.run_until_stopped().lines().first_where(row => row.contains(" g = "))
       else panic("there's no account")
     grams = line.words().filter_map(word => word.to_int())
     expect grams.size == 6 and grams[0] == grams[1..].sum()
   }
+}
+
+test "the evening's page names each walker's times and gear" {
+  var game = Game.at_start()
+  screen = game.press("")
+  expect screen.contains("Tonight: drizzle, 6°. You have 10 logs.")
+  for walker in game.state.night().evening.walkers {
+    expect screen.contains(
+      "{walker.name}     {clock(walker.arrives)}    {clock(walker.leaves)}   {walker.gear[0].title},"
+    )
+  }
+}
+
+// Text that has no room ends in an ellipsis.
+test "a whole week can be played, and nothing on any screen is cut off" {
+  var game = Game.at_start(each(1..=3))
+  for number in 1..=7 {
+    expect game.press("").contains("evening {number} of 7") and not game.press("").contains("…")
+    expect not game.press("\r").contains("…")
+    while game.state.stage is :night { expect not game.run_until_stopped().contains("…") }
+
+    page = game.press("")
+    expect page.contains("The guest book: morning {number}")
+    expect game.state.week.page()
+      .all(entry => page.contains(entry.name) and page.contains(guest_book.star_row(entry.stars)))
+    expect game.press("\r ") == page
+    _ = game.press("n")
+  }
+
+  expect game.press("").contains("{game.state.week.score().stars} of 145 stars")
+  expect game.press("\r").contains("evening 1 of 7")
 }
