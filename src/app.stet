@@ -18,9 +18,13 @@ pub data Notice { text: Text, is_warning: Bool = false }
 
 pub type Stage = evening | night | guest_book | week_end
 
+// The night stands still while one of these is open.
+pub type Dialog = help | quit
+
 pub data App {
   week: Week,
   stage: Stage = :evening,
+  dialog: Dialog? = none,
   cursor: Hook = 0,
   // A thing that's been picked up stays on its hook, and dries there, until it's put down.
   lifted: Hook? = none,
@@ -45,6 +49,14 @@ pub fn App.turn_page(edit self) {
       @stage = :evening
     }
     :week_end => self = App(@week.seed +% 1)
+  }
+}
+
+pub fn App.has_week_to_lose(self) -> Bool {
+  match @stage {
+    :evening => @week.night_number() > 1
+    :night | :guest_book => true
+    :week_end => false
   }
 }
 

@@ -3,6 +3,8 @@ import sockets { FakeSignals }
 import system { FakeEnv, FakeLog, FakeStdin, FakeStdout }
 import unix { FakeTerminal }
 import extra/tui
+import ./week
+import ./evening
 
 with Env = FakeEnv.new(),
   Log = FakeLog.new(),
@@ -23,6 +25,7 @@ test "q quits, and the terminal is put back" {
   run_as_written()
   Stdin.after(1s, "\rf")
   Stdin.after(2s, "q")
+  Stdin.after(3s, "y")
   expect main() == 0 and Terminal.mode is :normal
   expect last_screen().contains("A log goes in.")
 }
@@ -43,4 +46,18 @@ test "the terminal is put back after SIGTERM" {
 test "it says so if there's no terminal" {
   Terminal.attached = false
   expect main() == 1 and Log.lines.any(line => line.contains("can't use the terminal"))
+}
+
+test "--seed chooses the week" {
+  run_as_written()
+  Env.arguments = ["--seed", "7"]
+  Stdin.after(1s, "q")
+  first = week.Week(7).evenings[0].walkers[0]
+  expect main() == 0
+    and last_screen().contains("{first.name}     18:00    {evening.clock(first.leaves)}")
+}
+
+test "a seed that isn't a number is refused" {
+  Env.arguments = ["--seed", "soon"]
+  expect main() == 2
 }

@@ -9,8 +9,24 @@ import ./pages
 import ./panels
 import ./scene
 
+const rows = 24
+
 // This runs again after every key or timer, so the state changes only inside a handler.
 pub fn show(edit state: App) {
+  ui.with_size((screen_columns, screen_rows) => {
+    if screen_columns < scene.width or screen_rows < rows {
+      ui.text(
+        "The hut needs a terminal of {scene.width} by {rows}. The night will wait. Press q to quit."
+      )
+      if ui.is_pressed(:char('q')) { ui.quit() }
+    } else {
+      margins = (Size((screen_columns - scene.width) / 2), Size((screen_rows - rows) / 2))
+      ui.column(height: :fill, padding: margins, () => game(edit state))
+    }
+  })
+}
+
+fn game(edit state: App) {
   match state.stage {
     :evening => pages.evening_page(state.week)
     :night => night_screen(state)
@@ -18,6 +34,14 @@ pub fn show(edit state: App) {
     :week_end => pages.week_end_page(state.week)
   }
 
+  match state.dialog {
+    some(:help) => help_dialog(edit state)
+    some(:quit) => quit_dialog(edit state)
+    none => play(edit state)
+  }
+}
+
+fn play(edit state: App) {
   if state.stage is :night {
     night_keys(edit state)
     if not state.is_paused and ui.every("minute", state.pace.beat) { state.pass_minute() }
@@ -25,7 +49,50 @@ pub fn show(edit state: App) {
     state.turn_page()
   }
 
-  if ui.is_pressed(:char('q')) { ui.quit() }
+  if ui.is_pressed(:char('?')) { state.dialog = :help }
+  if ui.is_pressed(:char('q')) {
+    if state.has_week_to_lose() { state.dialog = :quit } else { ui.quit() }
+  }
+}
+
+const help = """
+  arrows or hjkl  choose a hook          f      feed the stove a log
+  Enter           pick up, hang or swap  r, w   turn the roof vent or window
+  Space           run or pause           1 2 3  run slow, steady or fast
+
+  Each rail shows how warm gear gets there, and how full the air is. Gear
+  is blue where it's wet, and the number under it is its wetter layer. At
+  15 or less it's dry, and gets a ✓.
+
+  Warm air takes up water until it's full. Then nothing dries, and water
+  settles on the window, the stone wall and any gear that's cold. Vents let
+  water out, and heat with it. Two together make a through draught.
+
+  Thick things dry outside first, and only warmth and time reach the inside.
+  Leather is brown. Over 30° it strains (!) while it's wet inside, and in
+  the end it cracks (╳). Logs that you don't burn are kept for tomorrow.
+
+  A walker takes off one star for each damp thing, two if it's over 40, and
+  three for a crack. Puddles of 300 g or more cost another.
+  """
+
+fn help_dialog(edit state: App) {
+  ui.dialog("help", "Keeping the drying room", width: :fixed(scene.width), () => {
+    ui.text(help)
+    ui.label("Esc close", style: Style { dim: true }, align: :right)
+    for key in [Key.escape, Key.enter, Key.char('?'), Key.char('q')] {
+      if ui.is_pressed(key) { state.dialog = none }
+    }
+  })
+}
+
+fn quit_dialog(edit state: App) {
+  ui.dialog("quit", "Leave the hut?", () => {
+    ui.text("This week won't be saved.")
+    ui.label("y leave  n stay", style: Style { dim: true })
+    if ui.is_pressed(:char('y')) { ui.quit() }
+    if ui.is_pressed(:char('n')) or ui.is_pressed(:escape) { state.dialog = none }
+  })
 }
 
 // The guest book opens by itself, so a key that was meant for the racks mustn't close it.

@@ -161,3 +161,52 @@ test "a whole week can be played, and nothing on any screen is cut off" {
   expect game.press("").contains("{game.state.week.score().stars} of 145 stars")
   expect game.press("\r").contains("evening 1 of 7")
 }
+
+test "the night waits while a dialog is open, and the racks' keys do nothing" {
+  var game = Game()
+  _ = game.press(each(" ?", " q"))
+  expect not game.press("f").contains("…")
+  _ = game.wait(1s)
+  expect game.state.night().time == 0 and game.state.night().room.stove.logs == 10
+  _ = game.press(escape)
+  expect game.wait(1s).contains("18:05")
+}
+
+test "the help fits on the screen" {
+  var game = Game()
+  screen = game.press("?")
+  expect help.lines().all(line => screen.contains(line)) and screen.contains("Esc close")
+}
+
+test "q asks first, once there's something to lose" {
+  var fresh = Game.at_start(), begun = Game()
+  _ = fresh.press("q")
+  expect fresh.session.has_quit()
+  expect begun.press("q").contains("Leave the hut?")
+    and not begun.press("n").contains("Leave the hut?")
+  expect not begun.session.has_quit()
+  _ = begun.press("qy")
+  expect begun.session.has_quit()
+}
+
+test "the night waits while the terminal is too small, and is centred in a large one" {
+  var game = Game()
+  _ = game.press(" ")
+  game.session.resize(each((79, 24), (80, 23)))
+  expect game.wait(1s).contains("needs a terminal of 80 by 24") and game.state.night().time == 0
+  game.session.resize((100, 30))
+  expect game.wait(1s).lines()[3].starts_with("          The Hut") and game.state.night().time > 0
+}
+
+test "any keys can be pressed at any time" (seed: Int, choices: List<(u8, u8)>) {
+  var game = Game.at_start(seed)
+  keys = "\r\r\r hjklhjklffrw123?qn{escape}".char_list()
+  for (key, minutes) in choices.first_items(40) {
+    expect not game.press("{keys[key % keys.size]}").contains("…")
+    for _ in 0..Int(minutes) {
+      if game.state.stage is :night { game.state.pass_minute() }
+    }
+
+    expect game.state.lifted is none or game.state.held() is not none
+  }
+}
