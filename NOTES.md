@@ -2,7 +2,7 @@
 
 ## Open questions
 - The spec's account of the water names gear, air, puddles and outdoors, but walkers can leave in
-  damp gear. That water counts as still being in gear, and the account shows it as "worn away".
+  damp gear. That water counts as still being in gear, and the account shows it as "packed".
 - The spec doesn't say how long a game lasts, or whether it's saved. It's a week of seven nights,
   and nothing is saved.
 

@@ -2,27 +2,27 @@
 import ./air { gram }
 import ./room { Room }
 
-pub data Account { brought_in: Int, gear: Int, air: Int, puddles: Int, vented: Int, worn_away: Int }
+pub data Account { brought_in: Int, gear: Int, air: Int, puddles: Int, vented: Int, packed: Int }
 
 // Rounding each part alone would seem to lose a few grams. So each takes on the fraction of a gram
 // that the one before it left over.
 pub fn Account.of(room: Room) -> Account {
-  claim result.gear + result.air + result.puddles + result.vented + result.worn_away
+  claim result.gear + result.air + result.puddles + result.vented + result.packed
     == result.brought_in
   claim is_within_a_gram(result.brought_in, room.brought_in)
   claim is_within_a_gram(result.gear, room.in_gear())
     and is_within_a_gram(result.air, room.in_air())
   claim is_within_a_gram(result.puddles, room.in_puddles())
   claim is_within_a_gram(result.vented, room.vented)
-    and is_within_a_gram(result.worn_away, room.worn_away)
+    and is_within_a_gram(result.packed, room.packed)
 
   var left_over = 0
   puddles = whole_grams(room.in_puddles(), edit left_over)
-  worn_away = whole_grams(room.worn_away, edit left_over)
+  packed = whole_grams(room.packed, edit left_over)
   vented = whole_grams(room.vented, edit left_over)
   gear = whole_grams(room.in_gear(), edit left_over)
   air = whole_grams(room.in_air(), edit left_over)
-  Account { brought_in: room.brought_in / gram, gear, air, puddles, vented, worn_away }
+  Account { brought_in: room.brought_in / gram, gear, air, puddles, vented, packed }
 }
 
 fn whole_grams(milligrams: Int, edit left_over: Int) -> Int {
@@ -36,10 +36,23 @@ spec fn is_within_a_gram(grams: Int, milligrams: Int) -> Bool {
 }
 
 pub fn Account.line(self) -> Text {
-  "Water {@brought_in} g = gear {@gear} + air {@air} + puddles {@puddles} + vented {@vented} + worn away {@worn_away}"
+  "Water {@brought_in} g = gear {@gear} + air {@air} + puddles {@puddles} + vented {@vented} + packed {@packed}"
 }
 
 test "the line names each part" {
-  expect Account { brought_in: 15, gear: 1, air: 2, puddles: 3, vented: 4, worn_away: 5 }.line()
-    == "Water 15 g = gear 1 + air 2 + puddles 3 + vented 4 + worn away 5"
+  expect Account { brought_in: 15, gear: 1, air: 2, puddles: 3, vented: 4, packed: 5 }.line()
+    == "Water 15 g = gear 1 + air 2 + puddles 3 + vented 4 + packed 5"
+}
+
+test "the line fits the screen with kilograms in every part" {
+  full = Account {
+    brought_in: 9995,
+    gear: 1999,
+    air: 1999,
+    puddles: 1999,
+    vented: 1999,
+    packed: 1999,
+  }
+
+  expect full.line().size <= 80
 }

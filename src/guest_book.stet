@@ -117,7 +117,7 @@ fn remarks(departure: Departure) -> List<Str> {
   var said = departure.gear.map(item => remark(item.kind.shape, finding(item)))
   if departure.puddles >= wet_floor { said.push("Then I stepped in a puddle.") }
   if departure.hearth_air.temperature < chilly_temperature {
-    said.push("The stove was stone cold.")
+    said.push("The room was freezing.")
   } else if departure.hearth_air.humidity_percent() >= stuffy_percent {
     said.push("Like a steam bath. Try a vent?")
   }

@@ -74,7 +74,7 @@ test "a walker notices when water has settled on a cold thing" {
 }
 
 test "a cold or a stuffy room gets a mention" {
-  expect entry_for([], hearth_air: Air.with_humidity(5 * degree, 950)).text.contains("stone cold")
+  expect entry_for([], hearth_air: Air.with_humidity(5 * degree, 950)).text.contains("freezing")
   expect entry_for([], hearth_air: Air.with_humidity(25 * degree, 950)).text.contains("Try a vent?")
 }
 

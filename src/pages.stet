@@ -50,7 +50,7 @@ pub fn evening_page(keeping: Week) {
       ui.spacer()
       if keeping.night_number() == 1 {
         ui.text(
-          "Send everyone off in dry gear. Hang it where it's warm, feed the stove, and let the steam out. Keep wet leather at 30° or under, or it will crack."
+          "Send everyone off in dry gear. Hang it where it's warm, feed the stove, and let the steam out. Keep wet leather under 30°, or it will crack."
         )
       } else {
         later = keeping.evenings[keeping.night_number()..].map(planned => planned.weather.title)

@@ -30,11 +30,11 @@ pub type Room {
   // The water that was in the evening's air, and all that has come in since.
   pub readonly brought_in: Milligrams,
   // The water that's in gear that has left with its owner.
-  pub readonly worn_away: Milligrams = 0,
+  pub readonly packed: Milligrams = 0,
   pub readonly vented: Milligrams = 0,
 }
   claim @brought_in
-    == water_in_gear(@hooks) + @worn_away + water_in_air(@air) + @puddles.sum() + @vented
+    == water_in_gear(@hooks) + @packed + water_in_air(@air) + @puddles.sum() + @vented
   claim every bay_air in @air { bay_air.vapour <= capacity(bay_air.temperature) }
 
 pub fn water_on(hook: Item?) -> Int {
@@ -118,7 +118,7 @@ pub fn Room.take_down(edit self, owner: Size) -> List<Item> {
   for hook in 0..hook_count {
     if @hooks[hook] is some(item) and item.owner == owner {
       taken.push(item)
-      @worn_away += item.water()
+      @packed += item.water()
       @hooks[hook] = none
     }
   }
@@ -127,7 +127,7 @@ pub fn Room.take_down(edit self, owner: Size) -> List<Item> {
 }
 
 pub fn Room.pass_minute(edit self) {
-  claim @worn_away == old @worn_away
+  claim @packed == old @packed
   claim @brought_in >= old @brought_in and @vented >= old @vented
 
   // The account can't be balanced by blaming vents that are shut.

@@ -51,7 +51,7 @@ test "a walker takes their own gear, wherever it has been moved" {
   room.swap(1, 2)
   expect room.take_down(0).map(item => item.kind) == [:wool_coat, :wool_socks]
   expect room.hooks.count(hook => hook is not none) == 1 and room.item_on(2).kind == :rain_coat
-  expect room.worn_away == (160 + 650) * 850
+  expect room.packed == (160 + 650) * 850
 }
 
 test "an open vent trades warmth for drier gear and a drier floor" {
@@ -102,7 +102,7 @@ test "whatever is done, the account balances and no air is overfull" (
       :wait(minutes) => for _ in 0..Int(minutes) { room.pass_minute() }
     }
 
-    held = room.in_gear() + room.worn_away + room.in_air() + room.in_puddles()
+    held = room.in_gear() + room.packed + room.in_air() + room.in_puddles()
     expect held + room.vented == room.brought_in
     expect room.air.all(bay_air => bay_air.humidity_percent() <= 100)
   }

@@ -77,13 +77,20 @@ const help = """
   """
 
 fn help_dialog(edit state: App) {
-  ui.dialog("help", "Keeping the drying room", width: :fixed(scene.width), () => {
-    ui.text(help)
-    ui.label("Esc close", style: Style { dim: true }, align: :right)
-    for key in [Key.escape, Key.enter, Key.char('?'), Key.char('q')] {
-      if ui.is_pressed(key) { state.dialog = none }
-    }
-  })
+  ui.dialog(
+    "help",
+    "Keeping the drying room",
+    width: :fixed(scene.width),
+    height: :fixed(rows),
+    () => {
+      ui.text(help)
+      ui.spacer()
+      ui.label("Esc close", style: Style { dim: true }, align: :right)
+      for key in [Key.escape, Key.enter, Key.char('?'), Key.char('q')] {
+        if ui.is_pressed(key) { state.dialog = none }
+      }
+    },
+  )
 }
 
 fn quit_dialog(edit state: App) {
