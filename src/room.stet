@@ -41,7 +41,13 @@ pub fn water_on(hook: Item?) -> Int {
   if hook is some(item) { item.surface + item.core } else { 0 }
 }
 
+spec fn is_same_thing(a: Item?, b: Item?) -> Bool { a?.owner == b?.owner and a?.kind == b?.kind }
 spec fn water_in_gear(hooks: [Item?]) -> Int { hooks.sum(hook => water_on(hook)) }
+
+spec fn hung_in(hooks: [Item?; hook_count], bay: Int) -> Int {
+  water_on(hooks[2 * bay]) + water_on(hooks[2 * bay + 1])
+}
+
 spec fn water_in_air(bays: [Air]) -> Int { bays.sum(bay_air => bay_air.vapour) }
 
 pub fn Room.new(outdoors: Air, logs: Size) -> Room {
@@ -86,6 +92,10 @@ pub fn Room.turn_vent(edit self, vent: Vent) { @vents.turn(vent) }
 // Hangs a thing on the free hook that's nearest the door.
 pub fn Room.hang(edit self, item: Item) {
   claim @brought_in == old @brought_in + item.water()
+  claim any hook in 0..hook_count { (old @hooks)[hook] is none and @hooks[hook] == item }
+  claim every hook in 0..hook_count {
+    (old @hooks)[hook] is none or @hooks[hook] == (old @hooks)[hook]
+  }
 
   hook =
     @hooks.find_where(hung => hung is none) else panic("there's a hook for all of a party's gear")
@@ -129,6 +139,9 @@ pub fn Room.take_down(edit self, owner: Size) -> List<Item> {
 pub fn Room.pass_minute(edit self) {
   claim @packed == old @packed
   claim @brought_in >= old @brought_in and @vented >= old @vented
+
+  // Nothing leaves its hook or changes hands.
+  claim every hook in 0..hook_count { is_same_thing(@hooks[hook], (old @hooks)[hook]) }
 
   // The account can't be balanced by blaming vents that are shut.
   claim if @vents.roof == :shut and @vents.window == :shut {
@@ -200,8 +213,22 @@ fn dry_gear(
 ) {
   claim water_in_gear(hooks) + water_in_air(bays)
     == water_in_gear(old hooks) + water_in_air(old bays)
+  claim every hook in 0..hook_count { is_same_thing(hooks[hook], (old hooks)[hook]) }
+
+  // Gear trades water only with its own bay's air, and can't dry past what that air will hold.
+  claim every bay in 0..hook_count / 2 {
+    hung_in(hooks, bay) + bays[bay].vapour == hung_in(old hooks, bay) + (old bays)[bay].vapour
+  }
+
+  claim every bay in 0..hook_count / 2 {
+    if hung_in(hooks, bay) < hung_in(old hooks, bay) {
+      bays[bay].vapour <= capacity(bays[bay].temperature)
+    }
+  }
 
   for hook in 0..hook_count {
+    invariant every at in 0..hook_count { is_same_thing(hooks[at], (old hooks)[at]) }
+
     edit item = hooks[hook] else continue
     bay = bay_of(hook)
     edit beside = bays[Int(bay)]
