@@ -15,3 +15,20 @@
 6. Walkers leave at the time that they named, with all of their own gear and nobody else's.
 7. The guest book is fair: five stars mean dry, sound gear and a dry floor, and doing better never
    earns me fewer.
+
+## Other rules
+- The hut opens at 18:00. Walkers arrive by 22:00 and leave between 04:00 and 08:00, and the night
+  ends when the last has gone.
+- The nights have 2, 3, 4, 4, 5, 5 and 6 walkers. The first is drizzly, and each other kind of
+  weather comes once. Weather doesn't change during a night.
+- Walkers hang their own gear on the free hooks nearest the door, whether or not that's safe for it.
+- Moving gear takes no time. A thing that's picked up stays on its hook until it's put down.
+- Ten logs come each day, and unburned ones in the basket are kept. The stove holds three, starts
+  each night with one for free, and relights when it's fed.
+- Each evening the room starts aired and mopped, with its vents shut and a fresh account. What's
+  brought in counts the evening's own air, and any water that comes in through a vent.
+- With both vents open, each moves half as much air again.
+- The clock stops when a walker arrives, when leather is a quarter of the way to cracking, and when
+  the fire goes out with logs left. It also waits for a dialog, or a terminal that's too small.
+- Quitting asks first while a week is under way. Ctrl-C doesn't ask.
+- Another week, after the last page, uses the next seed.
