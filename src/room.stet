@@ -36,6 +36,8 @@ pub type Room {
   claim @brought_in
     == water_in_gear(@hooks) + @packed + water_in_air(@air) + @puddles.sum() + @vented
   claim every bay_air in @air { bay_air.vapour <= capacity(bay_air.temperature) }
+  // Nothing is ever struck off the account.
+  claim every method { @brought_in >= old @brought_in and @vented >= old @vented }
 
 pub fn water_on(hook: Item?) -> Int {
   if hook is some(item) { item.surface + item.core } else { 0 }
@@ -138,7 +140,6 @@ pub fn Room.take_down(edit self, owner: Size) -> List<Item> {
 
 pub fn Room.pass_minute(edit self) {
   claim @packed == old @packed
-  claim @brought_in >= old @brought_in and @vented >= old @vented
 
   // Nothing leaves its hook or changes hands.
   claim every hook in 0..hook_count { is_same_thing(@hooks[hook], (old @hooks)[hook]) }
