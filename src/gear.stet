@@ -95,6 +95,14 @@ pub fn Item.pass_minute(edit self, edit beside: Air, warmth: Temperature) {
   // The air can't reach the core. It gets no more than was already in the surface.
   claim beside.vapour - old beside.vapour <= old @surface
 
+  // What leaves the core is still in the surface when the minute ends.
+  claim old @core - @core <= @surface
+
+  // The core drains only into a surface that the air has left drier than it, and fills only from
+  // one that's wetter.
+  claim if @core < old @core { lean(old self, beside.vapour - old beside.vapour) > 0 }
+  claim if @core > old @core { lean(old self, beside.vapour - old beside.vapour) < 0 }
+
   // A crack never heals, and only hot leather that's wet inside comes any closer to one.
   claim @strain >= old @strain
   claim if @strain > old @strain {
@@ -105,6 +113,24 @@ pub fn Item.pass_minute(edit self, edit beside: Air, warmth: Temperature) {
   @breathe(edit beside)
   @wick()
   @strain += @stress()
+}
+
+// Positive if the core is the fuller layer once the air has taken `aired` from the surface.
+spec fn lean(item: Item, aired: Int) -> Int {
+  item.core / item.kind.core_grams - (item.surface - aired) / item.kind.surface_grams
+}
+
+// Two things that are alike outside do just the same to the air, whatever is inside them. So no
+// water has a way from the core to the air but the surface. This is only here to be proved.
+pub fn air_cannot_tell_what_is_inside(a: Item, b: Item, beside: Air, warmth: Temperature) -> Bool {
+  require a.kind == b.kind and a.surface == b.surface and a.temperature == b.temperature
+
+  claim result
+
+  var one = copy a, other = copy b, beside_one = beside, beside_other = beside
+  one.pass_minute(edit beside_one, warmth)
+  other.pass_minute(edit beside_other, warmth)
+  beside_one == beside_other
 }
 
 // Moves water between the surface and the air. Air that's moister than the surface wets it.

@@ -65,3 +65,22 @@ test "dry ends at 15 percent, and damp at 40" {
   expect dryness_at(15) is :dry and dryness_at(16) is :damp
   expect dryness_at(40) is :damp and dryness_at(41) is :wet
 }
+
+test "a sodden core gives the air nothing until its water has reached the surface" {
+  kind = each(Kind.all)
+  core = kind.core_grams * gram
+  var item = Item { kind, owner: 0, surface: 0, core, temperature: 25 * degree }
+  var beside = Air { temperature: 25 * degree, vapour: 0 }
+  item.pass_minute(edit beside, 25 * degree)
+  expect beside.vapour == 0 and item.surface > 0 and item.water() == core
+  item.pass_minute(edit beside, 25 * degree)
+  expect beside.vapour > 0
+}
+
+// Nothing wicks at -10°, which leaves no way out for the core's water.
+test "a frozen thing dries outside, and keeps all that's inside" {
+  var item = Item.new(each(Kind.all), 0, 850, -10 * degree)
+  before = item
+  item.hang_in(-10, 0, 60)
+  expect item.surface < before.surface and item.core == before.core
+}
