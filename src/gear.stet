@@ -48,9 +48,14 @@ pub type Item {
 }
   claim @surface <= @kind.surface_grams * gram and @core <= @kind.core_grams * gram
   claim @kind.is_leather or @strain == 0
+  // Nothing changes what it is or whose it is, and a crack never heals.
+  claim every method {
+    @kind == old @kind and @owner == old @owner and @strain >= old @strain
+  }
 
 pub fn Item.new(kind: Kind, owner: Size, wetness: Share, temperature: Temperature) -> Item {
-  claim result.strain == 0
+  claim result.kind == kind and result.owner == owner and result.strain == 0
+  claim result.surface_percent() == wetness / 10 and result.core_percent() == wetness / 10
 
   // A gram's milligrams and a share's thousandths cancel.
   surface = kind.surface_grams * wetness
@@ -69,8 +74,17 @@ pub fn Item.core_percent(self) -> Int { @core_share() / 10 }
 pub fn Item.wet_percent(self) -> Int { max(@surface_percent(), @core_percent()) }
 pub fn Item.dryness(self) -> Dryness { dryness_at(@wet_percent()) }
 
-pub fn Item.is_cracked(self) -> Bool { @strain >= strain_that_cracks }
-pub fn Item.strain_percent(self) -> Int { min(@strain * 100 / strain_that_cracks, 100) }
+pub fn Item.is_cracked(self) -> Bool {
+  claim result == (@kind.is_leather and @strain >= 600_000)
+
+  @strain >= strain_that_cracks
+}
+
+pub fn Item.strain_percent(self) -> Int {
+  claim result == if @is_cracked() { 100 } else { @strain / 6000 }
+
+  min(@strain * 100 / strain_that_cracks, 100)
+}
 
 // The strain that a minute adds, as the surface shrinks around a core that's still swollen.
 fn Item.stress(self) -> Int {
@@ -78,12 +92,25 @@ fn Item.stress(self) -> Int {
   max(@temperature - safe_for_leather, 0) * max(@core_share() - @surface_share(), 0) / 1000
 }
 
-pub fn Item.is_rushed(self) -> Bool { @stress() > 0 }
+// Thousandths of a degree over 30°, times the share by which the core is wetter than the surface.
+spec fn rushing(item: Item) -> Int {
+  gap = item.core / item.kind.core_grams - item.surface / item.kind.surface_grams
+  if item.kind.is_leather and item.temperature > 30_000 and gap > 0 {
+    (item.temperature - 30_000) * gap / 1000
+  } else {
+    0
+  }
+}
+
+pub fn Item.is_rushed(self) -> Bool {
+  claim result == (rushing(self) > 0)
+
+  @stress() > 0
+}
 
 // A minute on a hook. `warmth` is the temperature that the thing would settle at there, which the
 // stove's glow or a cold wall can make very different from the air's.
 pub fn Item.pass_minute(edit self, edit beside: Air, warmth: Temperature) {
-  claim @kind == old @kind and @owner == old @owner
   claim beside.temperature == old beside.temperature
 
   // What the thing loses, the air gains.
@@ -103,11 +130,14 @@ pub fn Item.pass_minute(edit self, edit beside: Air, warmth: Temperature) {
   claim if @core < old @core { lean(old self, beside.vapour - old beside.vapour) > 0 }
   claim if @core > old @core { lean(old self, beside.vapour - old beside.vapour) < 0 }
 
-  // A crack never heals, and only hot leather that's wet inside comes any closer to one.
-  claim @strain >= old @strain
+  // Only hot leather that's wet inside comes any closer to a crack.
+  claim @strain == old @strain + rushing(self)
   claim if @strain > old @strain {
     @kind.is_leather and @temperature > 30_000 and @core_share() > @surface_share()
   }
+
+  // However hot it gets, no crack comes before the keeper has had a minute's warning.
+  claim if @is_cracked() { (old self).strain_percent() >= 25 }
 
   @temperature = toward(@temperature, warmth, @kind.warming)
   @breathe(edit beside)

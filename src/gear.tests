@@ -84,3 +84,34 @@ test "a frozen thing dries outside, and keeps all that's inside" {
   item.hang_in(-10, 0, 60)
   expect item.surface < before.surface and item.core == before.core
 }
+
+// No water moves here, so the layers stay as far apart as they can be.
+fn minutes_to_crack(kind: Kind, celsius: Int) -> Int {
+  core = kind.core_grams * gram
+  var item = Item { kind, owner: 0, surface: 0, core, temperature: celsius * degree }, minutes = 0
+  while not item.is_cracked() {
+    item.strain += item.stress()
+    minutes += 1
+  }
+
+  minutes
+}
+
+test "leather that's sodden inside and dry outside cracks after an hour at 40°" {
+  kind = each(Kind.leather_boots, Kind.leather_coat)
+  expect [31, 40, 50].map(celsius => minutes_to_crack(kind, celsius)) == [600, 60, 30]
+}
+
+test "leather can hang all night at 30°, and is strained at 31°" {
+  var safe = soaked(each(Kind.leather_boots, Kind.leather_coat)), rushed = copy safe
+  safe.hang_in(30, 0, 840)
+  rushed.hang_in(31, 0, 840)
+  expect safe.strain == 0 and rushed.strain > 0
+}
+
+test "a crack outlasts cooling and wetting" {
+  var boots = soaked(:leather_boots)
+  boots.hang_in(50, 200, 150)
+  boots.hang_in(5, 1000, 600)
+  expect boots.is_cracked() and boots.strain_percent() == 100 and not boots.is_rushed()
+}

@@ -43,7 +43,12 @@ pub fn water_on(hook: Item?) -> Int {
   if hook is some(item) { item.surface + item.core } else { 0 }
 }
 
-spec fn is_same_thing(a: Item?, b: Item?) -> Bool { a?.owner == b?.owner and a?.kind == b?.kind }
+spec fn is_same_thing(later: Item?, earlier: Item?) -> Bool {
+  later?.owner == earlier?.owner
+    and later?.kind == earlier?.kind
+    and (later?.strain else 0) >= (earlier?.strain else 0)
+}
+
 spec fn water_in_gear(hooks: [Item?]) -> Int { hooks.sum(hook => water_on(hook)) }
 
 spec fn hung_in(hooks: [Item?; hook_count], bay: Int) -> Int {
@@ -141,7 +146,7 @@ pub fn Room.take_down(edit self, owner: Size) -> List<Item> {
 pub fn Room.pass_minute(edit self) {
   claim @packed == old @packed
 
-  // Nothing leaves its hook or changes hands.
+  // Nothing leaves its hook, changes hands or is mended.
   claim every hook in 0..hook_count { is_same_thing(@hooks[hook], (old @hooks)[hook]) }
 
   // The account can't be balanced by blaming vents that are shut.
