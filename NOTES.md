@@ -27,6 +27,8 @@
   each night with one for free, and relights when it's fed.
 - Each evening the room starts aired and mopped, with its vents shut and a fresh account. What's
   brought in counts the evening's own air, and any water that comes in through a vent.
+- What condenses in a bay drips into the puddle in its own column, which only the low bay's air
+  dries.
 - With both vents open, each moves half as much air again.
 - The clock stops when a walker arrives, when leather is a quarter of the way to cracking, and when
   the fire goes out with logs left. It also waits for a dialog, or a terminal that's too small.

@@ -42,7 +42,11 @@ pub fn Air.with_humidity(temperature: Temperature, humidity: Share) -> Air {
 }
 
 // How much more water this air can take up.
-pub fn Air.spare(self) -> Milligrams { max(capacity(@temperature) - @vapour, 0) }
+pub fn Air.spare(self) -> Milligrams {
+  claim @vapour + result == max(capacity(@temperature), @vapour)
+
+  max(capacity(@temperature) - @vapour, 0)
+}
 
 pub fn Air.humidity_percent(self) -> Int { @vapour * 100 / capacity(@temperature) }
 
@@ -65,6 +69,10 @@ pub fn Air.condense(edit self, surface: Temperature) -> Milligrams {
   claim @vapour + result == old @vapour and @temperature == old @temperature
   claim @vapour <= capacity(@temperature)
   claim if old @vapour <= min(capacity(surface), capacity(@temperature)) { result == 0 }
+
+  // A cold surface does take water, but never dries the air past its own dew point.
+  claim if old @vapour >= capacity(surface) + 20 { result > 0 }
+  claim result == 0 or @vapour >= min(capacity(surface), capacity(@temperature))
 
   dew = max(@vapour - capacity(surface), 0) * settling_rate / 1000
   fog = max(@vapour - capacity(@temperature), 0)

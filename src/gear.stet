@@ -119,6 +119,11 @@ pub fn Item.pass_minute(edit self, edit beside: Air, warmth: Temperature) {
   // It dries only into air that has room, and never overfills it.
   claim if @water() < (old self).water() { beside.vapour <= capacity(beside.temperature) }
 
+  // It gains water only if it's too cold for the air beside it, or nearly dry outside.
+  claim if @water() > (old self).water() {
+    old beside.vapour > capacity(@temperature) or old @surface < 200 * @kind.surface_grams
+  }
+
   // The air can't reach the core. It gets no more than was already in the surface.
   claim beside.vapour - old beside.vapour <= old @surface
 

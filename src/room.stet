@@ -251,6 +251,24 @@ fn settle(edit bays: [Air; bay_count], edit puddles: [Milligrams; columns], outd
   claim water_in_air(bays) + puddles.sum() == water_in_air(old bays) + (old puddles).sum()
   claim every bay_air in bays { bay_air.vapour <= capacity(bay_air.temperature) }
 
+  // No water moves sideways as it settles, and none rises from a puddle to a high bay.
+  claim every column in 0..columns {
+    air_over(bays, column) + puddles[column] == air_over(old bays, column) + (old puddles)[column]
+  }
+
+  claim every at, bay in Bay.all {
+    if bay.is_high { bays[at].vapour <= (old bays)[at].vapour }
+  }
+
+  // Air gives up water at its own bay's coldest surface, and only if it's too moist for that.
+  claim every at, bay in Bay.all {
+    if excess((old bays)[at], bay, outdoors) >= 20 { bays[at].vapour < (old bays)[at].vapour }
+  }
+
+  claim every at, bay in Bay.all {
+    if bays[at].vapour < (old bays)[at].vapour { excess((old bays)[at], bay, outdoors) > 0 }
+  }
+
   for at, bay in Bay.all {
     surface = coldest_surface(bay, bays[at], outdoors)
     if not bay.is_high { bays[at].take_up(edit puddles[bay.column], surface) }
@@ -259,5 +277,17 @@ fn settle(edit bays: [Air; bay_count], edit puddles: [Milligrams; columns], outd
 }
 
 fn coldest_surface(bay: Bay, bay_air: Air, outdoors: Temperature) -> Temperature {
+  claim result == bay_air.temperature - (bay_air.temperature - outdoors) * bay.chill / 1000
+
   toward(bay_air.temperature, outdoors, bay.chill)
+}
+
+spec fn air_over(bays: [Air; bay_count], column: Int) -> Int {
+  Bay.all.sum(bay => if bay.column == column { bays[Int(bay)].vapour } else { 0 })
+}
+
+// What a bay's air has beyond what it can hold, where it is or at its coldest surface.
+spec fn excess(bay_air: Air, bay: Bay, outdoors: Temperature) -> Int {
+  bay_air.vapour
+    - min(capacity(bay_air.temperature), capacity(coldest_surface(bay, bay_air, outdoors)))
 }

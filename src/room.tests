@@ -107,3 +107,33 @@ test "whatever is done, the account balances and no air is overfull" (
     expect room.air.all(bay_air => bay_air.humidity_percent() <= 100)
   }
 }
+
+test "what condenses in a bay drips into the puddle below it, and no other" {
+  (bay, below) = each(
+    (Bay.window_high, 0),
+    (Bay.window_low, 0),
+    (Bay.left_high, 1),
+    (Bay.left_low, 1),
+    (Bay.over_stove, 2),
+    (Bay.right_high, 3),
+    (Bay.right_low, 3),
+    (Bay.door_high, 4),
+    (Bay.door_low, 4),
+  )
+
+  // The other bays are full and as cold as the night, so they neither drip nor dry the floor.
+  var bays = [Air.with_humidity(-5 * degree, 1000); bay_count]
+  var puddles: [Milligrams; columns] = [0; columns]
+  bays[Int(bay)] = Air.with_humidity(20 * degree, 1000)
+  settle(edit bays, edit puddles, -5 * degree)
+  expect puddles[below] > 0 and puddles[below] == puddles.sum()
+}
+
+test "a puddle dries into the low bay over it" {
+  (column, above) = each((0, Bay.window_low), (2, Bay.hearth), (4, Bay.door_low))
+  var bays = [Air { temperature: 20 * degree, vapour: 0 }; bay_count]
+  var puddles: [Milligrams; columns] = [0; columns]
+  puddles[column] = 100 * gram
+  settle(edit bays, edit puddles, 5 * degree)
+  expect Bay.all.filter(bay => bays[Int(bay)].vapour > 0) == [above]
+}
