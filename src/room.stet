@@ -38,8 +38,17 @@ pub type Room {
   claim every bay_air in @air { bay_air.vapour <= capacity(bay_air.temperature) }
   // Nothing is ever struck off the account.
   claim every method { @brought_in >= old @brought_in and @vented >= old @vented }
+  // Only time moves water about, and only a walker carries any off.
+  claim every method except [pass_minute] {
+    @air == old @air and @puddles == old @puddles and @vented == old @vented
+  }
+  claim every method except [take_down] { @packed == old @packed }
+  claim every method except [hang, swap, take_down, pass_minute] { @hooks == old @hooks }
+  claim every method { @outdoors == old @outdoors }
 
 pub fn water_on(hook: Item?) -> Int {
+  claim result == (hook?.surface else 0) + (hook?.core else 0)
+
   if hook is some(item) { item.surface + item.core } else { 0 }
 }
 
@@ -47,6 +56,15 @@ spec fn is_same_thing(later: Item?, earlier: Item?) -> Bool {
   later?.owner == earlier?.owner
     and later?.kind == earlier?.kind
     and (later?.strain else 0) >= (earlier?.strain else 0)
+}
+
+spec fn dried_from_outside(later: Item?, earlier: Item?) -> Bool {
+  water_on(later) >= (earlier?.core else 0)
+}
+
+// The water that a vent carries out in a minute, which is negative if the night is the moister.
+spec fn draught(room: Room, vent: Vent) -> Int {
+  (room.air[Int(vent.bay)].vapour - room.outdoors.vapour) * room.vents.exchange(vent) / 1000
 }
 
 spec fn water_in_gear(hooks: [Item?]) -> Int { hooks.sum(hook => water_on(hook)) }
@@ -58,6 +76,11 @@ spec fn hung_in(hooks: [Item?; hook_count], bay: Int) -> Int {
 spec fn water_in_air(bays: [Air]) -> Int { bays.sum(bay_air => bay_air.vapour) }
 
 pub fn Room.new(outdoors: Air, logs: Size) -> Room {
+  claim result.outdoors == outdoors and result.stove.logs == logs and result.stove.fuel == 1000
+  claim result.vents.roof == :shut and result.vents.window == :shut
+  claim every hook in result.hooks { hook is none }
+  claim result.brought_in == water_in_air(result.air)
+
   fresh = Air.with_humidity(evening_temperature, evening_humidity)
   Room {
     outdoors,
@@ -101,7 +124,9 @@ pub fn Room.hang(edit self, item: Item) {
   claim @brought_in == old @brought_in + item.water()
   claim any hook in 0..hook_count { (old @hooks)[hook] is none and @hooks[hook] == item }
   claim every hook in 0..hook_count {
-    (old @hooks)[hook] is none or @hooks[hook] == (old @hooks)[hook]
+    is_first_free = (old @hooks)[hook] is none
+      and every nearer in 0..hook { (old @hooks)[nearer] is not none }
+    @hooks[hook] == if is_first_free { item } else { (old @hooks)[hook] }
   }
 
   hook =
@@ -122,7 +147,9 @@ pub fn Room.swap(edit self, a: Hook, b: Hook) {
 
 // Takes down all of one walker's gear, for them to leave in.
 pub fn Room.take_down(edit self, owner: Size) -> List<Item> {
-  claim every item in result { item.owner == owner }
+  claim every item in result { item.owner == owner and (old @hooks).has(item) }
+  claim result.size == (old @hooks).count(hook => hook?.owner == owner)
+  claim @packed == old @packed + result.sum(item => item.surface + item.core)
   claim every hook in 0..hook_count {
     if (old @hooks)[hook] is some(item) and item.owner == owner {
       @hooks[hook] is none and result.has(item)
@@ -144,12 +171,17 @@ pub fn Room.take_down(edit self, owner: Size) -> List<Item> {
 }
 
 pub fn Room.pass_minute(edit self) {
-  claim @packed == old @packed
-
   // Nothing leaves its hook, changes hands or is mended.
   claim every hook in 0..hook_count { is_same_thing(@hooks[hook], (old @hooks)[hook]) }
 
-  // The account can't be balanced by blaming vents that are shut.
+  // Nothing loses more than its surface held.
+  claim every hook in 0..hook_count { dried_from_outside(@hooks[hook], (old @hooks)[hook]) }
+
+  // The account can't be balanced by blaming the vents for more than they carried.
+  claim @vented
+    == old @vented + max(draught(old self, :roof), 0) + max(draught(old self, :window), 0)
+  claim @brought_in
+    == old @brought_in - min(draught(old self, :roof), 0) - min(draught(old self, :window), 0)
   claim if @vents.roof == :shut and @vents.window == :shut {
     @brought_in == old @brought_in and @vented == old @vented
   }
@@ -168,6 +200,7 @@ pub fn Room.pass_minute(edit self) {
 
 fn warm(edit bays: [Air; bay_count], iron: Temperature, outdoors: Temperature) {
   claim water_in_air(bays) == water_in_air(old bays)
+  claim every at in 0..bay_count { bays[at].vapour == (old bays)[at].vapour }
 
   for at, bay in Bay.all {
     heated = toward(bays[at].temperature, iron, bay.heating)
@@ -220,6 +253,7 @@ fn dry_gear(
   claim water_in_gear(hooks) + water_in_air(bays)
     == water_in_gear(old hooks) + water_in_air(old bays)
   claim every hook in 0..hook_count { is_same_thing(hooks[hook], (old hooks)[hook]) }
+  claim every hook in 0..hook_count { dried_from_outside(hooks[hook], (old hooks)[hook]) }
 
   // Gear trades water only with its own bay's air, and can't dry past what that air will hold.
   claim every bay in 0..hook_count / 2 {

@@ -137,3 +137,15 @@ test "a puddle dries into the low bay over it" {
   settle(edit bays, edit puddles, 5 * degree)
   expect Bay.all.filter(bay => bays[Int(bay)].vapour > 0) == [above]
 }
+
+test "hot gear in a room that's full of fog loses no more than the air had room for" {
+  var room = Room(Air.with_humidity(14 * degree, 1000), 0)
+  for vent in [Vent.roof, Vent.roof, Vent.window, Vent.window] { room.turn_vent(vent) }
+  for _ in 0..1500 { room.pass_minute() }
+  kind = each(Kind.all)
+  for _ in 0..hook_count { room.hang(Item.new(kind, 0, 850, 60 * degree)) }
+
+  (before, spare) = (room.in_gear(), room.air.sum(bay_air => bay_air.spare()))
+  room.pass_minute()
+  expect spare < 10 * gram and before - room.in_gear() <= spare
+}

@@ -40,6 +40,10 @@ pub fn Vents.turn(edit self, vent: Vent) {
 pub fn Vents.has_through_draught(self) -> Bool { @roof != :shut and @window != :shut }
 
 pub fn Vents.exchange(self, vent: Vent) -> Share {
+  claim if @opening(vent) == :shut { result == 0 } else { result > 0 }
+  claim result
+    == @opening(vent).exchange * (if @roof == :shut or @window == :shut { 2 } else { 3 }) / 2
+
   alone = @opening(vent).exchange
   if @has_through_draught() { alone * 3 / 2 } else { alone }
 }
