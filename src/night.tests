@@ -1,6 +1,5 @@
 import random
 import ./evening { Weather, at_time, max_party }
-import ./plan { Bay }
 
 fn walker(name: Str, arrives: Minute, leaves: Minute) -> Walker {
   Walker { name, arrives, leaves, gear: [:wool_socks, :leather_boots, :rain_coat], wetness: 850 }
