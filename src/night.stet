@@ -1,9 +1,9 @@
 // One night as it runs: walkers come in, the room does its work, and they leave when they said.
 import ./air { Air, toward }
 import ./evening { Evening, Minute, Walker }
-import ./gear { Item }
+import ./gear { Item, Kind }
 import ./plan { Bay, Hook, hook_count }
-import ./room { Room }
+import ./room { Room, count_hung }
 import ./vents { Vent }
 
 // What a walker found as they left.
@@ -26,10 +26,39 @@ pub type Night {
 }
   // Those who have gone are just those whose time has come.
   claim @departures.size == @evening.walkers.count(walker => walker.leaves <= @time)
+  // The racks hold the gear of those who are in, and nothing else.
+  claim racks_match(@room.hooks, @evening.walkers, @time)
+  claim every gone in @departures { has_own_gear(gone, @evening.walkers) }
+  // The water that they were judged on is the water that left the room with them.
+  claim @room.packed == water_taken(@departures)
   claim every method {
     @evening == old @evening and (old @departures).is_prefix_of(@departures)
   }
   claim every method except [pass_minute] { @time == old @time and @departures == old @departures }
+
+spec fn count_due(walkers: [Walker], time: Int, owner: Int, kind: Kind) -> Int {
+  walker = walkers.get(owner) else return 0
+  if walker.arrives <= time < walker.leaves { walker.gear.count(each => each == kind) } else { 0 }
+}
+
+spec fn racks_match(hooks: [Item?], walkers: [Walker], time: Int) -> Bool {
+  every owner: Size {
+    every kind: Kind {
+      count_hung(hooks, owner, kind) == count_due(walkers, time, owner, kind)
+    }
+  }
+}
+
+// They left with nobody else's things, and with as many of each kind as they brought.
+spec fn has_own_gear(gone: Departure, walkers: [Walker]) -> Bool {
+  (every item in gone.gear { walkers.get(item.owner) == gone.walker }) and every kind: Kind {
+    gone.gear.count(item => item.kind == kind) == gone.walker.gear.count(each => each == kind)
+  }
+}
+
+spec fn water_taken(departures: [Departure]) -> Int {
+  departures.sum(gone => gone.gear.sum(item => item.surface + item.core))
+}
 
 pub fn Night.new(evening: Evening, logs: Size) -> Night {
   claim result.evening == evening and result.time == 0 and result.room.stove.logs == logs
@@ -89,6 +118,12 @@ fn use_door(
   walkers: [Walker],
   time: Minute,
 ) -> List<Event> {
+  proved require racks_match(room.hooks, walkers, time - 1)
+
+  claim racks_match(room.hooks, walkers, time)
+  claim every gone in departures[(old departures).size..] { has_own_gear(gone, walkers) }
+
+  claim room.packed - water_taken(departures) == old room.packed - water_taken(old departures)
   claim room.air == old room.air and room.puddles == old room.puddles
   claim room.stove == old room.stove
 
@@ -99,6 +134,13 @@ fn use_door(
 
   var events = List<Event>()
   for owner, walker in walkers {
+    invariant every other: Size {
+      every kind: Kind {
+        count_hung(room.hooks, other, kind)
+          == count_due(walkers, if other < owner { time } else { time - 1 }, other, kind)
+      }
+    }
+
     if walker.arrives == time {
       hang_gear(edit room, owner, walker)
       events.push(:arrived(walker))
@@ -118,6 +160,14 @@ spec fn found(gone: Departure, room: Room) -> Bool {
 }
 
 fn hang_gear(edit room: Room, owner: Size, walker: Walker) {
+  claim every other: Size {
+    every kind: Kind {
+      count_hung(room.hooks, other, kind)
+        == count_hung((old room).hooks, other, kind)
+          + if other == owner { walker.gear.count(each => each == kind) } else { 0 }
+    }
+  }
+
   temperature = toward(room.outdoors.temperature, wearer_temperature, 500)
   for kind in walker.gear {
     room.hang(Item.new(kind, owner, walker.wetness, temperature))
@@ -134,6 +184,17 @@ fn see_off(edit room: Room, owner: Size, walker: Walker) -> Departure {
   }
 
   claim result.gear.size == (old room).hooks.count(hook => hook?.owner == owner)
+
+  claim every kind: Kind {
+    result.gear.count(item => item.kind == kind) == count_hung((old room).hooks, owner, kind)
+  }
+
+  claim every other: Size {
+    every kind: Kind {
+      count_hung(room.hooks, other, kind)
+        == if other == owner { 0 } else { count_hung((old room).hooks, other, kind) }
+    }
+  }
 
   gear = room.take_down(owner).sorted_by(item => Int(item.kind))
   Departure { walker, gear, hearth_air: room.air_in(:hearth), puddles: room.in_puddles() }

@@ -66,3 +66,28 @@ test "everyone leaves on time with their own gear, however it's shuffled" (
   expect night.things_hung() == 0
   expect Set.of(night.departures.map(departure => departure.walker.name)).size == party_size
 }
+
+// Nobody tends the vents, so the floor is wet by morning.
+test "a walker is judged on the gear, the air and the floor of the minute that they leave" {
+  var night = night_with([walker("Ada", 0, 300), walker("Ben", 0, 300), walker("Cai", 0, 400)])
+  night.swap(1, 2 * Int(Bay.over_stove))
+  while not night.is_over() {
+    night.feed_stove() catch _ {}
+    var room = copy night.room
+    room.pass_minute()
+    for event in night.pass_minute() {
+      :left(gone) = event else continue
+      expect gone.gear == room.gear_of(gone.gear[0].owner)
+      expect gone.puddles == room.puddles.sum() and gone.puddles > 0
+      expect gone.hearth_air == room.air_in(:hearth)
+    }
+  }
+
+  expect night.departures.map(gone => gone.walker.name) == ["Ada", "Ben", "Cai"]
+}
+
+test "gear comes in as wet as its walker, and half way to their warmth" {
+  gear = night_with([walker("Ada", 0, 3)]).room.gear_of(0)
+  expect gear.map(item => (item.surface_percent(), item.core_percent(), item.temperature))
+    == List.filled(3, (85, 85, 13_000))
+}

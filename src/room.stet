@@ -1,6 +1,6 @@
 // The drying room: its air, its puddles, its racks and its stove, and the account of its water.
 import ./air { Air, Milligrams, Share, Temperature, capacity, degree, mix, toward }
-import ./gear { Item }
+import ./gear { Item, Kind }
 import ./plan { Bay, Hook, bay_at, bay_count, bay_of, columns, hook_count }
 import ./stove { Stove }
 import ./vents { Vent, Vents }
@@ -111,6 +111,11 @@ pub fn Room.gear_of(self, owner: Size) -> List<Item> {
     .sorted_by(item => Int(item.kind))
 }
 
+// How many of one walker's things are of this kind.
+pub spec fn count_hung(hooks: [Item?], owner: Int, kind: Kind) -> Int {
+  hooks.count(hook => hook?.owner == owner and hook?.kind == kind)
+}
+
 pub fn Room.in_gear(self) -> Int { @hooks.sum(hook => water_on(hook)) }
 pub fn Room.in_air(self) -> Int { @air.sum(bay_air => bay_air.vapour) }
 pub fn Room.in_puddles(self) -> Int { @puddles.sum() }
@@ -149,6 +154,10 @@ pub fn Room.swap(edit self, a: Hook, b: Hook) {
 pub fn Room.take_down(edit self, owner: Size) -> List<Item> {
   claim every item in result { item.owner == owner and (old @hooks).has(item) }
   claim result.size == (old @hooks).count(hook => hook?.owner == owner)
+  claim every kind: Kind {
+    result.count(item => item.kind == kind) == count_hung(old @hooks, owner, kind)
+  }
+
   claim @packed == old @packed + result.sum(item => item.surface + item.core)
   claim every hook in 0..hook_count {
     if (old @hooks)[hook] is some(item) and item.owner == owner {

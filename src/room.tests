@@ -1,5 +1,4 @@
 import ./air { gram }
-import ./gear { Kind }
 
 fn frosty_room() -> Room { Room(Air.with_humidity(-5 * degree, 800), 20) }
 
