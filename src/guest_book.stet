@@ -11,6 +11,7 @@ pub const wet_floor = 300 * gram
 pub data Entry { name: Text, stars: Int, text: Text }
 
 pub fn entry(departure: Departure) -> Entry {
+  claim result.name == departure.walker.name
   claim result.stars == stars(departure.gear, departure.puddles)
 
   Entry {
@@ -33,6 +34,7 @@ fn stars_lost_by(item: Item) -> Int {
 }
 
 pub fn stars(gear: [Item], puddles: Int) -> Int {
+  claim result == max(5 - gear.sum(item => penalty(item)) - Int(puddles >= 300_000), 1)
   claim 1 <= result <= 5
   claim (result == 5)
     == (puddles < 300_000 and every item in gear { is_dry_through(item) and not item.is_cracked() })
@@ -47,6 +49,13 @@ pub fn stars(gear: [Item], puddles: Int) -> Int {
 // Each layer holds less than 16% of what it could.
 spec fn is_dry_through(item: Item) -> Bool {
   item.surface < 160 * item.kind.surface_grams and item.core < 160 * item.kind.core_grams
+}
+
+// README's rule, worked out from the milligrams and not from the percents that the code uses.
+spec fn penalty(item: Item) -> Int {
+  is_wet = item.surface >= 410 * item.kind.surface_grams or item.core >= 410 * item.kind.core_grams
+  for_water = if is_wet { 2 } else if is_dry_through(item) { 0 } else { 1 }
+  for_water + if item.strain >= 600_000 { 3 } else { 0 }
 }
 
 spec fn is_no_worse(item: Item, than: Item) -> Bool {

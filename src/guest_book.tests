@@ -95,3 +95,26 @@ test "the longest entries fit on the page" {
 
   expect frame.text().contains("vent?")
 }
+
+test "what's said of a thing follows its wetness and warmth" {
+  (wetness, celsius, said) = each(
+    (159, 26, "Dry socks."),
+    (159, 27, "Warm socks! Bliss."),
+    (160, 27, "Clammy socks. Blisters by noon."),
+    (409, 20, "Clammy socks. Blisters by noon."),
+    (410, 20, "I had to wring out my socks."),
+  )
+  expect entry_for([thing(:wool_socks, wetness, celsius)]).text == said
+}
+
+test "a room is freezing under 14°, and stuffy from 80%" {
+  expect entry_for([], hearth_air: Air.with_humidity(14 * degree - 1, 500)).text != ""
+  expect entry_for([], hearth_air: Air.with_humidity(14 * degree, 799)).text == ""
+  expect entry_for([], hearth_air: Air.with_humidity(14 * degree, 801)).text != ""
+}
+
+test star_row {
+  1 => "★☆☆☆☆"
+  4 => "★★★★☆"
+  5 => "★★★★★"
+}
