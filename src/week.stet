@@ -16,6 +16,10 @@ pub type Week {
   // The guest book's page for each night before this one.
   pub readonly earlier_pages: List<List<Entry>> = [],
 }
+  // A page that's been turned is never changed.
+  claim every method {
+    (old @earlier_pages).is_prefix_of(@earlier_pages) and @evenings == old @evenings
+  }
 
 // Every kind of weather comes once, beginning with drizzle.
 pub fn Week.new(seed: Int) -> Week {
@@ -35,6 +39,12 @@ pub fn Week.is_last_night(self) -> Bool { @night_number() == @evenings.size }
 
 // What those who have left so far tonight wrote.
 pub fn Week.page(self) -> List<Entry> {
+  claim result.size == @tonight.departures.size
+  claim every at, gone in @tonight.departures {
+    result[at].name == gone.walker.name
+      and result[at].stars == guest_book.stars(gone.gear, gone.puddles)
+  }
+
   @tonight.departures.map(departure => guest_book.entry(departure))
 }
 
@@ -43,6 +53,10 @@ pub fn Week.pages(self) -> List<List<Entry>> { @earlier_pages + [@page()] }
 pub fn Week.begin_next_night(edit self) {
   require @tonight.is_over() and not @is_last_night()
 
+  claim @earlier_pages == old @earlier_pages + [(old self).page()]
+  claim @tonight.evening == @evenings[@earlier_pages.size] and @tonight.time == 0
+  claim @tonight.room.stove.logs == old @tonight.room.stove.logs + 10
+
   @earlier_pages.push(@page())
   @tonight = Night(@evenings[@earlier_pages.size], @tonight.room.stove.logs + daily_logs)
 }
@@ -50,10 +64,18 @@ pub fn Week.begin_next_night(edit self) {
 pub data Score { stars: Int, possible: Int }
 
 pub fn score(entries: [Entry]) -> Score {
+  claim result.stars == entries.sum(entry => entry.stars) and result.possible == 5 * entries.size
+
   Score { stars: entries.sum(entry => entry.stars), possible: entries.size * max_stars }
 }
 
-pub fn Week.score(self) -> Score { score(@pages().flat_map(page => page)) }
+pub fn Week.score(self) -> Score {
+  claim result.stars
+    == @earlier_pages.sum(page => page.sum(entry => entry.stars))
+      + @page().sum(entry => entry.stars)
+
+  score(@pages().flat_map(page => page))
+}
 
 table verdict_at(percent: Int) -> Str {
   95..=100 => "Walkers cross three passes just to dry their socks here."

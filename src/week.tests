@@ -119,3 +119,27 @@ test "the verdict follows the share of the stars" {
   expect Score { stars: 145, possible: 145 }.verdict().contains("three passes")
   expect Score { stars: 29, possible: 145 }.verdict().contains("drier outside")
 }
+
+test "each night's page is kept as it was written, in the order that its walkers left" {
+  var week = Week(1), written = List<List<Entry>>()
+  loop {
+    keep_night(edit week.tonight, Keeper { arranges: false })
+    walkers = week.tonight.evening.walkers.sorted_by(walker => walker.leaves)
+    expect week.page().map(entry => entry.name) == walkers.map(walker => walker.name)
+    written.push(week.page())
+    expect week.pages() == written
+    if week.is_last_night() { break }
+    week.begin_next_night()
+  }
+}
+
+test "each verdict begins at its own percent" {
+  (lowest, highest, words) = each(
+    (0, 39, "drier outside"),
+    (40, 59, "sleeping in their wet things"),
+    (60, 79, "A decent hut"),
+    (80, 94, "guidebook"),
+    (95, 100, "three passes"),
+  )
+  expect Score { stars: each(lowest, highest), possible: 100 }.verdict().contains(words)
+}
