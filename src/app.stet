@@ -3,8 +3,8 @@ import ./cursor { Direction }
 import ./evening { clock }
 import ./gear { Item }
 import ./guest_book
-import ./night { Event, Night }
-import ./plan { Hook }
+import ./night { Event, Night, passes_a_quarter }
+import ./plan { Hook, hook_count }
 import ./week { Week }
 
 // How long each of the night's minutes takes.
@@ -88,6 +88,23 @@ pub fn App.run_at(edit self, pace: Pace) {
 }
 
 pub fn App.pass_minute(edit self) {
+  // The clock stops for an arrival, and for a dead fire that the keeper has a log for.
+  claim if @week.tonight.evening.walkers.any(walker => walker.arrives == @week.tonight.time) {
+    @is_paused
+  }
+
+  claim if old @week.tonight.room.stove.fuel > 0
+      and @week.tonight.room.stove.fuel == 0
+      and @week.tonight.room.stove.logs >= 1 {
+    @is_paused
+  }
+
+  claim every hook in 0..hook_count {
+    if passes_a_quarter((old self).week.tonight.room.hooks[hook], @week.tonight.room.hooks[hook]) {
+      @is_paused
+    }
+  }
+
   events = @week.tonight.pass_minute()
 
   // Its owner may have taken what the keeper had hold of.

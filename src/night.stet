@@ -90,13 +90,39 @@ pub fn Night.pass_minute(edit self) -> List<Event> {
       + @evening.walkers.filter(walker => walker.leaves == @time)
   claim every gone in @departures[(old @departures).size..] { found(gone, @room) }
 
+  // The keeper hears of all that the clock has to stop for.
+  claim result.has(:fire_went_out) == (old @room.stove.fuel > 0 and @room.stove.fuel == 0)
+  claim every walker in @evening.walkers {
+    if walker.arrives == @time { result.has(:arrived(walker)) }
+  }
+
+  claim every hook in 0..hook_count {
+    if passes_a_quarter((old @room).hooks[hook], @room.hooks[hook]) {
+      result.any(event => event is :creaked(_))
+    }
+  }
+
   before = @room
   @room.pass_minute()
   @time += 1
   noises(before, @room) + use_door(edit @room, edit @departures, @evening.walkers, @time)
 }
 
+// The leather on a hook has just come a quarter of the way to cracking.
+pub spec fn passes_a_quarter(earlier: Item?, later: Item?) -> Bool {
+  (earlier, later) is (some(was), some(item)) and was.strain < 150_000 <= item.strain
+}
+
 fn noises(before: Room, after: Room) -> List<Event> {
+  claim result.has(:fire_went_out) == (before.stove.fuel > 0 and after.stove.fuel == 0)
+  claim every hook in 0..hook_count {
+    if passes_a_quarter(before.hooks[hook], after.hooks[hook])
+        and after.hooks[hook] is some(item)
+        and not item.is_cracked() {
+      result.has(:creaked(item))
+    }
+  }
+
   var events = List<Event>()
   if before.stove.fuel > 0 and after.stove.fuel == 0 { events.push(:fire_went_out) }
   for hook in 0..hook_count {
@@ -126,6 +152,14 @@ fn use_door(
   claim room.packed - water_taken(departures) == old room.packed - water_taken(old departures)
   claim room.air == old room.air and room.puddles == old room.puddles
   claim room.stove == old room.stove
+  claim every hook in 0..hook_count {
+    room.hooks[hook] == (old room).hooks[hook] or (room.hooks[hook]?.strain else 0) == 0
+  }
+
+  claim not result.has(:fire_went_out)
+  claim every walker in walkers {
+    if walker.arrives == time { result.has(:arrived(walker)) }
+  }
 
   claim departures.map(gone => gone.walker)
     == (old departures).map(gone => gone.walker) + walkers.filter(walker => walker.leaves == time)

@@ -58,6 +58,11 @@ spec fn is_same_thing(later: Item?, earlier: Item?) -> Bool {
     and (later?.strain else 0) >= (earlier?.strain else 0)
 }
 
+// If it's cracked, it was already a quarter of the way there.
+spec fn had_warning(later: Item?, earlier: Item?) -> Bool {
+  (later?.strain else 0) < 600_000 or (earlier?.strain else 0) >= 150_000
+}
+
 spec fn dried_from_outside(later: Item?, earlier: Item?) -> Bool {
   water_on(later) >= (earlier?.core else 0)
 }
@@ -183,6 +188,8 @@ pub fn Room.pass_minute(edit self) {
   // Nothing leaves its hook, changes hands or is mended.
   claim every hook in 0..hook_count { is_same_thing(@hooks[hook], (old @hooks)[hook]) }
 
+  claim every hook in 0..hook_count { had_warning(@hooks[hook], (old @hooks)[hook]) }
+
   // Nothing loses more than its surface held.
   claim every hook in 0..hook_count { dried_from_outside(@hooks[hook], (old @hooks)[hook]) }
 
@@ -263,6 +270,7 @@ fn dry_gear(
     == water_in_gear(old hooks) + water_in_air(old bays)
   claim every hook in 0..hook_count { is_same_thing(hooks[hook], (old hooks)[hook]) }
   claim every hook in 0..hook_count { dried_from_outside(hooks[hook], (old hooks)[hook]) }
+  claim every hook in 0..hook_count { had_warning(hooks[hook], (old hooks)[hook]) }
 
   // Gear trades water only with its own bay's air, and can't dry past what that air will hold.
   claim every bay in 0..hook_count / 2 {

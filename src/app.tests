@@ -1,0 +1,90 @@
+import random
+import ./plan { Bay }
+import ./room { Room }
+
+fn App.at_night(seed: Int) -> App {
+  var state = App(seed)
+  state.turn_page()
+  state
+}
+
+// Runs the night until the fire goes out, and returns whether the clock stopped for that.
+fn stops_for_dead_fire(logs: Size) -> Bool {
+  var state = App.at_night(1)
+  state.week.tonight = Night(state.night().evening, logs)
+  while state.night().room.stove.fuel > 0 {
+    state.is_paused = false
+    state.pass_minute()
+  }
+
+  expect state.notice.text.ends_with("The fire has gone out.") and state.notice.is_warning
+  state.is_paused
+}
+
+test stops_for_dead_fire {
+  0  => false
+  1  => true
+  10 => true
+}
+
+fn creaks_next(before: Room) -> Bool {
+  var after = copy before
+  after.pass_minute()
+  List.filled_by(hook_count, hook => hook).any(hook => {
+    (before.hooks[hook]?.strain_percent() else 0)
+      < 25
+      <= (after.hooks[hook]?.strain_percent() else 0)
+  })
+}
+
+test "the clock stops for an arrival, a creak or a fire to relight, and for nothing else" (
+  seed: u32,
+) {
+  var rng = random.new(seed), state = App.at_night(seed)
+  feeding = each(0.005, 0.2)
+  while state.stage is :night {
+    if rng.chance(feeding) { state.feed_stove() }
+    if rng.chance(0.1) {
+      state.week.tonight.swap(rng.below(hook_count), rng.below(hook_count))
+    }
+
+    before = copy state.night().room
+    state.is_paused = false
+    state.pass_minute()
+    night = state.night()
+    is_arrival = night.evening.walkers.any(walker => walker.arrives == night.time)
+    is_dead = before.stove.fuel > 0 and night.room.stove.fuel == 0
+    expect state.is_paused
+      == (is_arrival or creaks_next(before) or (is_dead and before.stove.logs > 0))
+    expect (state.stage is :guest_book)
+      == night.evening.walkers.all(walker => walker.leaves <= night.time)
+  }
+}
+
+test "a crack is announced, and the clock runs on" {
+  var state = App.at_night(1)
+  over_stove = 2 * Int(Bay.over_stove)
+  state.week.tonight.swap(1, over_stove)
+  while state.night().room.hooks[over_stove]?.is_cracked() == false {
+    state.feed_stove()
+    state.is_paused = false
+    state.pass_minute()
+  }
+
+  name = state.night().evening.walkers[0].name
+  expect state.notice == Notice {
+    text: "{clock(state.night().time)}  Crack! That was {name}'s leather boots.",
+    is_warning: true,
+  }
+
+  expect not state.is_paused
+}
+
+test "a departure is announced with its stars" {
+  var state = App.at_night(1)
+  while state.night().departures.is_empty() { state.pass_minute() }
+
+  gone = state.night().departures[0].walker
+  expect state.notice.text.starts_with("{clock(gone.leaves)}  {gone.name} sets off: ★☆☆☆☆")
+  expect not state.notice.is_warning
+}
