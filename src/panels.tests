@@ -1,0 +1,146 @@
+// What's expected here is worked out from the room's milligrams, and not by the code that's drawn.
+import random
+import ./air { Share, capacity }
+import ./evening { Evening, Weather }
+import ./gear { Kind }
+import ./plan { Bay, hook_count }
+
+fn frame_of(night: Night, chosen: Hook = 0) -> tui.Frame {
+  var session = ui.Session.new((80, 1 + max_party))
+  session.render((edit provider) => with ui.View = edit provider { show(night, chosen) })
+}
+
+// The rows on one side of the separator, with single spaces between their words.
+fn pane(night: Night, side: Int, chosen: Hook = 0) -> List<Text> {
+  rows = frame_of(night, chosen)
+    .text()
+    .lines()[1..]
+    .map(row => row.split_text("│").list()[side].words().list().join(" "))
+  rows.filter(row => row != "")
+}
+
+fn Night.stoke_for(edit self, minutes: Int, below_fuel: Int = 2000) {
+  for _ in 0..minutes {
+    if @room.stove.fuel < below_fuel {
+      @feed_stove() catch _ {}
+    }
+
+    _ = @pass_minute()
+  }
+}
+
+fn night_of(walkers: List<Walker>, logs: Size = 20) -> Night {
+  Night(Evening { weather: :drizzle, walkers }, logs)
+}
+
+fn ada(leaves: Int = 700, wetness: Share = 850) -> Walker {
+  Walker {
+    name: "Ada",
+    arrives: 0,
+    leaves,
+    gear: [:wool_socks, :leather_boots, :rain_coat],
+    wetness,
+  }
+}
+
+fn bar(percent: Int) -> Text {
+  filled = (percent + 4) / 5
+  "{"■".repeat(filled)}{"·".repeat(20 - filled)} {percent}%"
+}
+
+test "the inspector gives the chosen thing's own readings, and its own bay's" (
+  seed: u32,
+  weather: Weather,
+  minutes: u8,
+) {
+  var rng = random.new(seed)
+  var night = Night(Evening(edit rng, weather, 5), 20)
+  night.swap(1, 2 * Int(Bay.over_stove))
+  night.stoke_for(Int(minutes))
+  for hook in 0..hook_count {
+    rows = pane(night, 1, hook)
+    beside = night.room.air[hook / 2]
+    full = 100 * beside.vapour / capacity(beside.temperature)
+    expect rows[1] == "Air {Bay.all[hook / 2].title}: {beside.temperature / 1000}°, {full}% full"
+    item = night.room.hooks[hook] else {
+      expect rows[0] == "An empty hook" and rows.size == 2
+      continue
+    }
+
+    owner = night.evening.walkers[item.owner].name
+    expect rows[0] == "{owner}'s {item.kind.title}, at {item.temperature / 1000}°"
+    expect rows[2] == "outside {bar(item.surface / (10 * item.kind.surface_grams))}"
+    expect rows[3] == "inside {bar(item.core / (10 * item.kind.core_grams))}"
+    expect rows.size == if item.kind.is_leather { 6 } else { 5 }
+    if item.kind.is_leather {
+      expect rows[4] == "strain {bar(min(item.strain / 6000, 100))}"
+    }
+  }
+}
+
+test "the inspector follows boots from sodden to cracked" {
+  var night = night_of([ada()]), said = List<Text>()
+  hook = 2 * Int(Bay.over_stove)
+  night.swap(1, hook)
+  for _ in 0..30 {
+    night.stoke_for(5)
+    said.push_unique(pane(night, 1, hook)[5])
+  }
+
+  expect said.last_items(3)
+    == ["Drying.", "Too hot! The leather is straining.", "Cracked beyond mending."]
+}
+
+test "the outlook tells a dry outside from a dry thing" {
+  var boots = Item.new(:leather_boots, 0, 850, 25 * degree), seen = List<Outlook>()
+  for _ in 0..900 {
+    var beside = Air.with_humidity(25 * degree, 300)
+    seen.push_unique(outlook(boots, beside))
+    boots.pass_minute(edit beside, 25 * degree)
+  }
+
+  expect seen == [:drying, :wet_inside, :dry]
+}
+
+test "a walker's line goes from due, to their gear's wetness, to their stars" {
+  ben = Walker { name: "Ben", arrives: 10, leaves: 20, gear: [:thin_socks, :wool_coat], wetness: 0 }
+  var night = night_of([ada(leaves: 15), ben])
+  expect pane(night, 0)
+    == ["Ada off 18:15 socks 85 boots 85 coat 85", "Ben off 18:20 due in at 18:10"]
+  night.stoke_for(10)
+  expect pane(night, 0)[1] == "Ben off 18:20 socks ✓ coat ✓"
+  night.stoke_for(5)
+  expect pane(night, 0) == ["Ada has gone ★☆☆☆☆", "Ben off 18:20 socks ✓ coat ✓"]
+  night.stoke_for(5)
+  expect pane(night, 0) == ["Ada has gone ★☆☆☆☆", "Ben has gone ★★★★★"]
+}
+
+test "a walker's line gives each thing's wetter layer, wherever it hangs" {
+  var night = night_of([ada()])
+  night.swap(0, 2 * Int(Bay.over_stove))
+  night.stoke_for(60)
+  shown = [2 * Int(Bay.over_stove), 1, 2].map(hook => {
+    item = night.room.hooks[hook] else panic("the hook is empty")
+    max(item.surface / item.kind.surface_grams, item.core / item.kind.core_grams) / 10
+  })
+
+  expect pane(night, 0) == ["Ada off 05:40 socks {shown[0]} boots {shown[1]} coat {shown[2]}"]
+}
+
+test "the time turns yellow in a walker's last hour" {
+  (leaves, color) = each((61, Color.usual), (60, Color.yellow))
+  runs = frame_of(night_of([ada(leaves)])).runs()[1]
+  expect runs.first_where(run => run.text.contains("off"))?.style.color == color
+}
+
+test "the controls show the fire, the logs and each vent" {
+  var night = night_of([ada()], logs: 2)
+  night.turn_vent(:roof)
+  expect frame_of(night).text().lines()[0].words().list().join(" ")
+    == "f feed stove ■■■■····· 2 logs left r roof vent ajar w window shut"
+  night.feed_stove()
+  night.turn_vent(:window)
+  night.turn_vent(:window)
+  expect frame_of(night).text().lines()[0].words().list().join(" ")
+    == "f feed stove ■■■■■■■·· 1 log left r roof vent ajar w window wide"
+}
