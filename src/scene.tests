@@ -57,3 +57,30 @@ test "leather is marked as it strains, and when it has cracked" {
   night.stoke_for(100)
   expect row_of(night, 6).contains("Ada╳") and row_of(night, 4).contains("█╳╳█")
 }
+
+test "each rail gives its own bay's warmth and humidity" {
+  var night = sleety_night()
+  night.stoke_for(120)
+  for bay in Bay.all.filter(each_bay => each_bay != :hearth) {
+    rail = row_of(night, if bay.is_high { 2 } else { 7 }).char_list()[2 + 15 * bay.column..][..15]
+    beside = night.room.air[Int(bay)]
+    full = 100 * beside.vapour / air.capacity(beside.temperature)
+
+    // The stovepipe passes between the two numbers on one rail.
+    shown = rail.map(cell => if cell == '┃' { " " } else { "{cell}" }).join("")
+    expect shown.contains(" {night.room.warmth_at(bay) / 1000}° {full}% ")
+  }
+}
+
+test "each puddle is drawn in its own column, a cell for each 20 g, and then deeper" {
+  var night = sleety_night()
+  night.stoke_for(each(200, 600), below_fuel: 300)
+  floor = row_of(night, floor_row).char_list()
+  for column, puddle in night.room.puddles {
+    cells = floor[2 + 15 * column..][..15]
+    expect cells.count(cell => cell == if puddle >= 320_000 { '█' } else { '▀' })
+      == min(puddle / 20_000, 15)
+  }
+
+  expect night.time == 200 or floor.has('█')
+}

@@ -128,6 +128,9 @@ test "the water on the screen adds up, all night" {
       else panic("there's no account")
     grams = line.words().filter_map(word => word.to_int())
     expect grams.size == 6 and grams[0] == grams[1..].sum()
+    if game.state.stage is :night {
+      expect line.trim() == Account.of(game.state.night().room).line()
+    }
   }
 }
 
@@ -159,7 +162,8 @@ test "a whole week can be played, and nothing on any screen is cut off" {
   }
 
   expect game.press("").contains("{game.state.week.score().stars} of 145 stars")
-  expect game.press("\r").contains("evening 1 of 7")
+  seed = game.state.week.seed
+  expect game.press("\r").contains("evening 1 of 7") and game.state.week.seed == seed + 1
 }
 
 test "the night waits while a dialog is open, and the racks' keys do nothing" {
