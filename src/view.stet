@@ -15,15 +15,25 @@ const rows = 24
 pub fn show(edit state: App) {
   ui.with_size((screen_columns, screen_rows) => {
     if screen_columns < scene.width or screen_rows < rows {
-      ui.text(
-        "The hut needs a terminal of {scene.width} by {rows}. The night will wait. Press q to quit."
-      )
-      if ui.is_pressed(:char('q')) { ui.quit() }
+      too_small(edit state)
     } else {
       margins = (Size((screen_columns - scene.width) / 2), Size((screen_rows - rows) / 2))
       ui.column(height: :fill, padding: margins, () => game(edit state))
     }
   })
+}
+
+// There may be no room for a dialog's frame, so this asks about quitting in plain text.
+fn too_small(edit state: App) {
+  if state.dialog == :quit {
+    ui.text("Leave the hut?")
+    quit_question(edit state)
+  } else {
+    ui.text(
+      "The hut needs a terminal of {scene.width} by {rows}. The night will wait. Press q to quit."
+    )
+    quit_key(edit state)
+  }
 }
 
 fn game(edit state: App) {
@@ -50,6 +60,10 @@ fn play(edit state: App) {
   }
 
   if ui.is_pressed(:char('?')) { state.dialog = :help }
+  quit_key(edit state)
+}
+
+fn quit_key(edit state: App) {
   if ui.is_pressed(:char('q')) {
     if state.has_week_to_lose() { state.dialog = :quit } else { ui.quit() }
   }
@@ -94,12 +108,14 @@ fn help_dialog(edit state: App) {
 }
 
 fn quit_dialog(edit state: App) {
-  ui.dialog("quit", "Leave the hut?", () => {
-    ui.text("This week won't be saved.")
-    ui.label("y leave  n stay", style: Style { dim: true })
-    if ui.is_pressed(:char('y')) { ui.quit() }
-    if ui.is_pressed(:char('n')) or ui.is_pressed(:escape) { state.dialog = none }
-  })
+  ui.dialog("quit", "Leave the hut?", () => quit_question(edit state))
+}
+
+fn quit_question(edit state: App) {
+  ui.text("This week won't be saved.")
+  ui.label("y leave  n stay", style: Style { dim: true })
+  if ui.is_pressed(:char('y')) { ui.quit() }
+  if ui.is_pressed(:char('n')) or ui.is_pressed(:escape) { state.dialog = none }
 }
 
 // The guest book opens by itself, so a key that was meant for the racks mustn't close it.

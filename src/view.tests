@@ -214,3 +214,32 @@ test "any keys can be pressed at any time" (seed: Int, choices: List<(u8, u8)>) 
     expect game.state.lifted is none or game.state.held() is not none
   }
 }
+
+test "q asks first in a terminal that's too small, too" {
+  var fresh = Game.at_start(), begun = Game()
+  size = each((79, 24), (40, 5))
+  fresh.session.resize(size)
+  begun.session.resize(size)
+  _ = fresh.press("q")
+  expect fresh.session.has_quit()
+  expect begun.press("q").contains("Leave the hut?") and not begun.session.has_quit()
+  expect begun.press(each("n", escape)).contains("needs a terminal")
+  _ = begun.press("qy")
+  expect begun.session.has_quit()
+}
+
+test "q asks on every page from the first night to the last morning, and not after" {
+  var game = Game()
+  while game.state.stage is not :week_end {
+    expect game.press("q").contains("Leave the hut?") and not game.session.has_quit()
+    _ = game.press("n")
+    if game.state.stage is :night {
+      while game.state.stage is :night { game.state.pass_minute() }
+    } else {
+      game.state.turn_page()
+    }
+  }
+
+  _ = game.press("q")
+  expect game.session.has_quit()
+}
