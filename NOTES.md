@@ -21,6 +21,8 @@
   ends when the last has gone.
 - The nights have 2, 3, 4, 4, 5, 5 and 6 walkers. The first is drizzly, and each other kind of
   weather comes once. Weather doesn't change during a night.
+- The first walker of a night brings leather boots. In a party of four or more, the last comes in
+  from 21:00 and leaves from 07:30.
 - Walkers hang their own gear on the free hooks nearest the door, whether or not that's safe for it.
 - Moving gear takes no time. A thing that's picked up stays on its hook until it's put down.
 - Ten logs come each day, and unburned ones in the basket are kept. The stove holds three, starts

@@ -1,4 +1,5 @@
 import random
+import ./evening { Evening, Walker }
 import ./plan { Bay }
 import ./room { Room }
 
@@ -87,4 +88,24 @@ test "a departure is announced with its stars" {
   gone = state.night().departures[0].walker
   expect state.notice.text.starts_with("{clock(gone.leaves)}  {gone.name} sets off: ★☆☆☆☆")
   expect not state.notice.is_warning
+}
+
+test "a log that's refused is a warning" {
+  var state = App.at_night(1)
+  for is_refused in [false, false, true] {
+    state.feed_stove()
+    expect state.notice.is_warning == is_refused
+  }
+}
+
+test "what stops the clock is told first" {
+  var state = App.at_night(1)
+  ada = Walker { name: "Ada", arrives: 0, leaves: 1, gear: [], wetness: 0 }
+  ben = Walker { ..ada, name: "Ben", arrives: 1, leaves: 60 }
+  state.week.tonight = Night(Evening { weather: :drizzle, walkers: [ada, ben] }, 0)
+  state.is_paused = false
+  state.pass_minute()
+  expect state.is_paused
+    and state.notice.text
+      == "18:01  Ben comes in dripping, and will leave at 19:00. Ada sets off: ★★★★★"
 }

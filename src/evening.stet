@@ -92,3 +92,17 @@ test "walkers come in order by 22:00, and leave between 04:00 and 08:00" (
     expect walker.gear.map(kind => kind.shape) == [:socks, :boots, :coat]
   }
 }
+
+test "the first walker brings leather, and a large party's last comes late and sleeps in" (
+  seed: u32,
+  weather: Weather,
+) {
+  var rng = random.new(seed)
+  walkers = Evening(edit rng, weather, each(1..=max_party)).walkers
+  expect walkers[0].gear.has(:leather_boots)
+  for place, walker in walkers {
+    is_straggler = walkers.size >= 4 and place == walkers.size - 1
+    expect (walker.arrives >= at_time(21)) == is_straggler
+    expect not is_straggler or walker.leaves >= at_time(7, 30)
+  }
+}

@@ -128,8 +128,10 @@ test "a walker's line gives each thing's wetter layer, wherever it hangs" {
 }
 
 test "the time turns yellow in a walker's last hour" {
-  (leaves, color) = each((61, Color.usual), (60, Color.yellow))
-  runs = frame_of(night_of([ada(leaves)])).runs()[1]
+  (minutes, color) = each((39, Color.usual), (40, Color.yellow))
+  var night = night_of([ada(leaves: 100)])
+  night.stoke_for(minutes)
+  runs = frame_of(night).runs()[1]
   expect runs.first_where(run => run.text.contains("off"))?.style.color == color
 }
 
