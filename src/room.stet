@@ -121,8 +121,18 @@ pub spec fn count_hung(hooks: [Item?], owner: Int, kind: Kind) -> Int {
   hooks.count(hook => hook?.owner == owner and hook?.kind == kind)
 }
 
-pub fn Room.in_gear(self) -> Int { @hooks.sum(hook => water_on(hook)) }
-pub fn Room.in_air(self) -> Int { @air.sum(bay_air => bay_air.vapour) }
+pub fn Room.in_gear(self) -> Int {
+  claim result == water_in_gear(@hooks)
+
+  @hooks.sum(hook => water_on(hook))
+}
+
+pub fn Room.in_air(self) -> Int {
+  claim result == water_in_air(@air)
+
+  @air.sum(bay_air => bay_air.vapour)
+}
+
 pub fn Room.in_puddles(self) -> Int { @puddles.sum() }
 
 pub fn Room.feed_stove(edit self) { @stove.feed() }
