@@ -30,26 +30,62 @@ A walker gives five stars, less one for each damp thing (16 to 40%), two for eac
 for each crack, and one if 300 g or more lies in puddles. Nobody gives fewer than one.
 
 ## What's proved
-- Every milligram that's brought in is in gear (hung or packed), air or puddles, or is recorded as
-  vented. Nothing is vented while both vents are shut. The figures for the screen add up exactly,
-  and each is within a gram of the truth.
-- Gear trades water only with the air of its own bay, and never dries past what that air can hold.
-- In any minute, the air gets no more of a thing's water than was already in its surface.
-- After each minute, no air holds more than its capacity at its temperature.
-- Only leather is ever strained, and only while it's over 30° and wetter inside than out. Strain,
-  which is what cracks it, never goes down.
-- Taking down a walker's gear gets all of theirs and nobody else's. Hanging a thing or swapping two
-  disturbs no other hook, and nothing changes hook or owner as time passes.
-- Five stars are given exactly when all of the gear is dry through and uncracked, and under 300 g
-  lies in puddles. A crack means two stars at most. Drier gear, less strain or a drier floor never
-  means fewer stars.
+The numbers are those of the rules in NOTES.md.
+
+1. Every milligram that's brought in is in gear (hung or packed), air or puddles, or is recorded as
+   vented. A vent is charged with exactly its share of the difference between its bay's air and the
+   night's, and a shut one with nothing. What's packed is exactly the water in the gear that has
+   left. The figures for the screen add up exactly, and each is within a gram of the truth.
+2. As gear dries, it trades water only with the air of its own bay, and never dries past what that
+   air can hold. Nor does a puddle.
+3. In any minute, the air gets no more of a thing's water than was already in its surface, and what
+   it gets doesn't depend on what's in the core. The core drains only into a drier surface.
+4. After each minute, no air holds more than its capacity at its temperature. Air that's too moist
+   for its bay's coldest surface, by 20 mg or more, gives up water there, and air that isn't too
+   moist for that surface or for its own warmth gives up none. What settles stays in its own
+   column. Gear gains water only when it's too cold for the air beside it, or under 20% wet outside.
+5. Only leather is ever strained, and only while it's over 30° and wetter inside than out. Each
+   minute adds its degrees over 30 times the gap between its layers, and it cracks at exactly 600,
+   which is an hour at 40° when it's sodden inside and dry outside. Strain never goes down, and
+   nothing cracks that wasn't a quarter of the way there a minute before.
+6. Each walker leaves in the minute that they named, with as many things of each kind as they
+   brought, and nobody else's. The racks hold the gear of those who are in, and nothing more. A
+   thing is hung on the first free hook. Swapping two disturbs no other hook, and nothing changes
+   hook or owner as time passes.
+7. A walker gives exactly the stars that are described above, for their gear as it was taken down
+   and for all that lay in puddles in that minute. So five stars mean dry, sound gear and under
+   300 g on the floor, and a crack means two at most. Drier gear, less strain or a drier floor
+   never means fewer stars. Each night's page is kept as it was written, in order, and the week's
+   stars are the sum of its pages'.
+
+Unburned logs are kept, and ten are added each day. The clock stops when a walker arrives, when
+leather on the racks passes a quarter of the way to cracking, and when the fire goes out with a log
+left.
+
+## Where the proofs stop
+- They take the curve of the air's capacity, and the tables of gear, bays and vents, as given.
+- Rules 2 to 5 are proved of the steps that make up a minute: one thing's drying, the racks'
+  drying, and the settling. Of the whole minute it's proved that the account balances, that no air
+  is overfull, that nothing loses more than its surface held, and that strain never goes down or
+  brings a crack without warning. That a minute runs each step once, with the right warmth, is only
+  tested.
+- They end at the numbers and entries that the screen is given. Drawing those is only tested.
+- They're about calls that return, and don't show that the game never panics. The claims about the
+  screen's figures and the week's pages also assume that working those out doesn't overflow.
 
 ## What's only tested
-- That walkers arrive and leave at their times, and are judged on the gear that they took down.
-- That the air's capacity is close to real air's, that gear does dry, outside first, and that water
-  settles on cold things.
+- That the air's capacity is close to real air's and grows with warmth, that gear and puddles do
+  dry, that thick things dry outside first, and that cold gear does gather water.
+- How heat and air move about the room, and how the stove burns.
+- Each evening's weather, walkers and times, and how wet and warm their gear comes in.
+- That the clock stops for nothing else, that it waits for a dialog or a small terminal, and that
+  quitting asks first.
 - The balance: a scripted keeper who's careful earns at least 85% of the stars over four sample
   weeks, and fewer if it neglects the racks, the stove or the vents.
-- The remarks in the guest book, the screens and the keys.
+- The remarks in the guest book, the week's possible stars and its verdict, the notices and the keys.
+- The screens. The readings in the inspector, in the walkers' lines, on the rails and on the pages,
+  and the puddles that are drawn, are compared with the game's own numbers. Most colours aren't.
 
-Indexes, overflow and the range of temperatures are checked at run time.
+## What's checked at run time
+Indexes, overflow, the range of temperatures, that there's a free hook for each thing, and that a
+new night begins only when the last is over.
