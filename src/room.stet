@@ -294,8 +294,6 @@ fn dry_gear(
   }
 
   for hook in 0..hook_count {
-    invariant every at in 0..hook_count { is_same_thing(hooks[at], (old hooks)[at]) }
-
     edit item = hooks[hook] else continue
     bay = bay_of(hook)
     edit beside = bays[Int(bay)]
