@@ -115,3 +115,14 @@ test "a crack outlasts cooling and wetting" {
   boots.hang_in(5, 1000, 600)
   expect boots.is_cracked() and boots.strain_percent() == 100 and not boots.is_rushed()
 }
+
+test "boots that were saved from cracking, and then dried, can be warmed for the morning" {
+  var boots = soaked(:leather_boots)
+  while boots.strain_percent() < 50 { boots.hang_in(45, 300, 1) }
+  while boots.dryness() is not :dry { boots.hang_in(28, 300, 1) }
+
+  strain = boots.strain
+  expect not boots.is_cracked()
+  boots.hang_in(70, 50, 180)
+  expect not boots.is_cracked() and boots.strain == strain
+}
