@@ -141,6 +141,9 @@ pub fn Item.pass_minute(edit self, edit beside: Air, warmth: Temperature) {
     @kind.is_leather and @temperature > 30_000 and @core_share() > @surface_share()
   }
 
+  // Once a thing is dry, no heat can hurt it.
+  claim if @dryness() is :dry { @strain == old @strain }
+
   // However hot it gets, no crack comes before the keeper has had a minute's warning.
   claim if @is_cracked() { (old self).strain_percent() >= 25 }
 

@@ -63,6 +63,13 @@ spec fn had_warning(later: Item?, earlier: Item?) -> Bool {
   (later?.strain else 0) < 600_000 or (earlier?.strain else 0) >= 150_000
 }
 
+// If it's any closer to a crack, it's over 30°, and a walker wouldn't call its inside dry.
+spec fn harmed_only_if_rushed(later: Item?, earlier: Item?) -> Bool {
+  (some(item), some(was)) = (later, earlier) else return true
+  item.strain == was.strain
+    or (item.temperature > 30_000 and item.core >= 160 * item.kind.core_grams)
+}
+
 spec fn dried_from_outside(later: Item?, earlier: Item?) -> Bool {
   water_on(later) >= (earlier?.core else 0)
 }
@@ -199,6 +206,7 @@ pub fn Room.pass_minute(edit self) {
   claim every hook in 0..hook_count { is_same_thing(@hooks[hook], (old @hooks)[hook]) }
 
   claim every hook in 0..hook_count { had_warning(@hooks[hook], (old @hooks)[hook]) }
+  claim every hook in 0..hook_count { harmed_only_if_rushed(@hooks[hook], (old @hooks)[hook]) }
 
   // Nothing loses more than its surface held.
   claim every hook in 0..hook_count { dried_from_outside(@hooks[hook], (old @hooks)[hook]) }
@@ -281,6 +289,7 @@ fn dry_gear(
   claim every hook in 0..hook_count { is_same_thing(hooks[hook], (old hooks)[hook]) }
   claim every hook in 0..hook_count { dried_from_outside(hooks[hook], (old hooks)[hook]) }
   claim every hook in 0..hook_count { had_warning(hooks[hook], (old hooks)[hook]) }
+  claim every hook in 0..hook_count { harmed_only_if_rushed(hooks[hook], (old hooks)[hook]) }
 
   // Gear trades water only with its own bay's air, and can't dry past what that air will hold.
   claim every bay in 0..hook_count / 2 {
