@@ -11,7 +11,8 @@
 2. Nothing dries unless the air beside it has room for the water.
 3. The inside of a thing dries only by passing its water through the outside.
 4. Air never holds more than its warmth allows. What it can't hold ends up on something colder.
-5. Only leather cracks, and only if I rush it. A crack never heals.
+5. Only leather cracks, and only if I rush it while it's still damp or wet inside. A crack never
+   heals.
 6. Walkers leave at the time that they named, with all of their own gear and nobody else's.
 7. The guest book is fair: five stars mean dry, sound gear and a dry floor, and doing better never
    earns me fewer.

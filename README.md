@@ -44,10 +44,11 @@ The numbers are those of the rules in NOTES.md.
    for its bay's coldest surface, by 20 mg or more, gives up water there, and air that isn't too
    moist for that surface or for its own warmth gives up none. What settles stays in its own
    column. Gear gains water only when it's too cold for the air beside it, or under 20% wet outside.
-5. Only leather is ever strained, and only while it's over 30° and wetter inside than out. Each
-   minute adds its degrees over 30 times the gap between its layers, and it cracks at exactly 600,
-   which is an hour at 40° when it's sodden inside and dry outside. Strain never goes down, and
-   nothing cracks that wasn't a quarter of the way there a minute before.
+5. Only leather is ever strained, and only while it's over 30°, 16% wet or more inside, and wetter
+   inside than out. So heat never hurts a thing that's dry. Each such minute adds its degrees over
+   30 times the gap between its layers, and it cracks at exactly 600, which is an hour at 40° when
+   it's sodden inside and dry outside. Strain never goes down, and nothing cracks that wasn't a
+   quarter of the way there a minute before.
 6. Each walker leaves in the minute that they named, with as many things of each kind as they
    brought, and nobody else's. The racks hold the gear of those who are in, and nothing more. A
    thing is hung on the first free hook. Swapping two disturbs no other hook, and nothing changes

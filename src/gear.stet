@@ -17,7 +17,7 @@ pub table Kind | title: Str | shape: Shape | is_leather: Bool | surface_grams: I
   leather_coat  | "leather coat"  | :coat  | true  | 130 | 290 | 5  | 28 | 40
 }
 
-// Leather is strained by any warmth above this while its core is wetter than its surface.
+// Any warmth above this strains leather whose core isn't dry, and is wetter than its surface.
 pub const safe_for_leather = 30 * degree
 
 // An hour at 10° too warm cracks leather that's sodden inside and dry outside.
@@ -88,14 +88,15 @@ pub fn Item.strain_percent(self) -> Int {
 
 // The strain that a minute adds, as the surface shrinks around a core that's still swollen.
 fn Item.stress(self) -> Int {
-  if not @kind.is_leather { return 0 }
+  if not @kind.is_leather or dryness_at(@core_percent()) is :dry { return 0 }
   max(@temperature - safe_for_leather, 0) * max(@core_share() - @surface_share(), 0) / 1000
 }
 
 // Thousandths of a degree over 30°, times the share by which the core is wetter than the surface.
 spec fn rushing(item: Item) -> Int {
   gap = item.core / item.kind.core_grams - item.surface / item.kind.surface_grams
-  if item.kind.is_leather and item.temperature > 30_000 and gap > 0 {
+  is_wet_inside = item.core >= 160 * item.kind.core_grams
+  if item.kind.is_leather and item.temperature > 30_000 and is_wet_inside and gap > 0 {
     (item.temperature - 30_000) * gap / 1000
   } else {
     0
