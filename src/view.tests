@@ -134,6 +134,23 @@ test "the water on the screen adds up, all night" {
   }
 }
 
+test "once the vents are shut, vented stands still, and packed moves only as someone leaves" {
+  var game = Game()
+  _ = game.press("rff")
+  for _ in 0..120 { game.state.pass_minute() }
+
+  _ = game.press("rr")
+  while not game.state.night().is_over() {
+    before = Account.of(game.state.night().room)
+    game.state.pass_minute()
+    night = game.state.night()
+    after = Account.of(night.room)
+    expect before.vented > 0 and after.vented == before.vented
+    expect (after.packed != before.packed)
+      == night.evening.walkers.any(walker => walker.leaves == night.time)
+  }
+}
+
 test "the evening's page names each walker's times and gear" {
   var game = Game.at_start()
   screen = game.press("")
