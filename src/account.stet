@@ -35,6 +35,12 @@ spec fn is_within_a_gram(grams: Int, milligrams: Int) -> Bool {
   -1000 < grams * 1000 - milligrams < 1000
 }
 
+// What has left the room is a record, so its figures can't move against the water or without it.
+pub proof fn records_follow_their_own_water(a: Room, b: Room) {
+  claim if a.vented <= b.vented { Account.of(a).vented <= Account.of(b).vented }
+  claim if a.packed <= b.packed { Account.of(a).packed <= Account.of(b).packed }
+}
+
 pub fn Account.line(self) -> Text {
   "Water {@brought_in} g = gear {@gear} + air {@air} + puddles {@puddles} + vented {@vented} + packed {@packed}"
 }
