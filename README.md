@@ -35,7 +35,9 @@ The numbers are those of the rules in NOTES.md.
 1. Every milligram that's brought in is in gear (hung or packed), air or puddles, or is recorded as
    vented. A vent is charged with exactly its share of the difference between its bay's air and the
    night's, and a shut one with nothing. What's packed is exactly the water in the gear that has
-   left. The figures for the screen add up exactly, and each is within a gram of the truth.
+   left. The figures for the screen add up exactly. Each is rounded down to a gram, but for the
+   air's, which takes on the others' fractions and so can be up to 4 g high. The figures for vented
+   and packed move only when that water does.
 2. As gear dries, it trades water only with the air of its own bay, and never dries past what that
    air can hold. Nor does a puddle.
 3. In any minute, the air gets no more of a thing's water than was already in its surface, and what

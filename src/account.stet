@@ -1,38 +1,31 @@
 // The room's water in whole grams, as the keeper sees it.
 import ./air { gram }
-import ./room { Room }
+import ./room { Room, water_in_air, water_in_gear }
 
 pub data Account { brought_in: Int, gear: Int, air: Int, puddles: Int, vented: Int, packed: Int }
 
-// Rounding each part alone would seem to lose a few grams. So each takes on the fraction of a gram
-// that the one before it left over.
+// Rounding every part down would seem to lose a few grams. The air takes on the others' fractions,
+// since it's always changing and nobody is judged on it.
 pub fn Account.of(room: Room) -> Account {
   claim result.gear + result.air + result.puddles + result.vented + result.packed
     == result.brought_in
-  claim is_within_a_gram(result.brought_in, room.brought_in)
-  claim is_within_a_gram(result.gear, room.in_gear())
-    and is_within_a_gram(result.air, room.in_air())
-  claim is_within_a_gram(result.puddles, room.in_puddles())
-  claim is_within_a_gram(result.vented, room.vented)
-    and is_within_a_gram(result.packed, room.packed)
+  claim is_rounded_down(result.brought_in, room.brought_in)
+  claim is_rounded_down(result.gear, water_in_gear(room.hooks))
+  claim is_rounded_down(result.puddles, room.puddles.sum())
+  claim is_rounded_down(result.vented, room.vented) and is_rounded_down(result.packed, room.packed)
+  claim -1000 < result.air * 1000 - water_in_air(room.air) < 4000
 
-  var left_over = 0
-  puddles = whole_grams(room.in_puddles(), edit left_over)
-  packed = whole_grams(room.packed, edit left_over)
-  vented = whole_grams(room.vented, edit left_over)
-  gear = whole_grams(room.in_gear(), edit left_over)
-  air = whole_grams(room.in_air(), edit left_over)
-  Account { brought_in: room.brought_in / gram, gear, air, puddles, vented, packed }
+  brought_in = room.brought_in / gram
+  gear = room.in_gear() / gram
+  puddles = room.in_puddles() / gram
+  vented = room.vented / gram
+  packed = room.packed / gram
+  air = brought_in - gear - puddles - vented - packed
+  Account { brought_in, gear, air, puddles, vented, packed }
 }
 
-fn whole_grams(milligrams: Int, edit left_over: Int) -> Int {
-  total = milligrams + left_over
-  left_over = total % gram
-  total / gram
-}
-
-spec fn is_within_a_gram(grams: Int, milligrams: Int) -> Bool {
-  -1000 < grams * 1000 - milligrams < 1000
+spec fn is_rounded_down(grams: Int, milligrams: Int) -> Bool {
+  0 <= milligrams - grams * 1000 < 1000
 }
 
 // What has left the room is a record, so its figures can't move against the water or without it.

@@ -79,13 +79,13 @@ spec fn draught(room: Room, vent: Vent) -> Int {
   (room.air[Int(vent.bay)].vapour - room.outdoors.vapour) * room.vents.exchange(vent) / 1000
 }
 
-spec fn water_in_gear(hooks: [Item?]) -> Int { hooks.sum(hook => water_on(hook)) }
+pub spec fn water_in_gear(hooks: [Item?]) -> Int { hooks.sum(hook => water_on(hook)) }
 
 spec fn hung_in(hooks: [Item?; hook_count], bay: Int) -> Int {
   water_on(hooks[2 * bay]) + water_on(hooks[2 * bay + 1])
 }
 
-spec fn water_in_air(bays: [Air]) -> Int { bays.sum(bay_air => bay_air.vapour) }
+pub spec fn water_in_air(bays: [Air]) -> Int { bays.sum(bay_air => bay_air.vapour) }
 
 pub fn Room.new(outdoors: Air, logs: Size) -> Room {
   claim result.outdoors == outdoors and result.stove.logs == logs and result.stove.fuel == 1000
@@ -132,12 +132,6 @@ pub fn Room.in_gear(self) -> Int {
   claim result == water_in_gear(@hooks)
 
   @hooks.sum(hook => water_on(hook))
-}
-
-pub fn Room.in_air(self) -> Int {
-  claim result == water_in_air(@air)
-
-  @air.sum(bay_air => bay_air.vapour)
 }
 
 pub fn Room.in_puddles(self) -> Int { @puddles.sum() }

@@ -12,6 +12,8 @@ fn Room.tend_for(edit self, minutes: Int) {
   }
 }
 
+fn Room.in_air(self) -> Int { @air.sum(bay_air => bay_air.vapour) }
+
 fn Room.item_on(self, hook: Hook) -> Item { @hooks[hook] else panic("the hook is empty") }
 
 fn room_full_of(kind: Kind) -> Room {
