@@ -1,5 +1,7 @@
 // A Session runs the view with no terminal.
 import ./plan { Bay }
+import ./evening { Evening, Walker, Weather }
+import ./night { Night }
 import ./gear
 import ./vents
 import ./guest_book
@@ -16,6 +18,12 @@ fn Game.at_start(seed: Int = 1) -> Game {
 fn Game.new() -> Game {
   var game = Game.at_start()
   _ = game.press("\r")
+  game
+}
+
+fn Game.on_evening(evening: Evening) -> Game {
+  var game = Game()
+  game.state.week.tonight = Night(evening, 10)
   game
 }
 
@@ -99,6 +107,29 @@ test "the clock stops when leather creaks" {
   _ = game.run_until_stopped()
   _ = game.press("l\rkhhhhh\rff")
   expect game.run_until_stopped().contains("leather boots. It's too hot there!")
+}
+
+test "when two things creak in one minute, both are named" {
+  ada = Walker { name: "Ada", arrives: 0, leaves: 700, gear: [:leather_boots], wetness: 850 }
+  var game =
+    Game.on_evening(Evening { weather: :fog, walkers: [ada, Walker { ..ada, name: "Ben" }] })
+  for hook in 0..2 {
+    game.state.week.tonight.swap(hook, 2 * Int(Bay.over_stove) + hook)
+  }
+
+  _ = game.press("ff")
+  notice = game.run_until_stopped().lines()[22]
+  expect notice.contains("Ada's") and notice.contains("Ben's") and notice.count("boots") == 2
+  expect not notice.contains("…")
+}
+
+test "when five walkers leave in one minute, all are named" {
+  ada = Walker { name: "Ada", arrives: 0, leaves: 700, gear: [], wetness: 0 }
+  early = ["Ben", "Cai", "Dov", "Eva", "Fay"].map(name => Walker { ..ada, name, leaves: 1 })
+  var game = Game.on_evening(Evening { weather: :fog, walkers: [ada] + early })
+  game.state.pass_minute()
+  notice = game.press("").lines()[22]
+  expect early.all(walker => notice.contains(walker.name)) and not notice.contains("…")
 }
 
 test "a walker takes a thing even from the keeper's hands" {
