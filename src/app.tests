@@ -1,5 +1,6 @@
 import random
 import ./evening { Evening, Walker }
+import ./gear { Kind }
 import ./plan { Bay }
 import ./room { Room }
 
@@ -108,4 +109,66 @@ test "what stops the clock is told first" {
   expect state.is_paused
     and state.notice.text
       == "18:01  Ben comes in dripping, and will leave at 19:00. Ada sets off: ★★★★★"
+}
+
+// Runs a hot night until `is_done`, with the first two things over the stove.
+fn hot_night(walkers: List<Walker>, is_done: fn(Night) -> Bool) -> App {
+  var state = App.at_night(1)
+  state.week.tonight = Night(Evening { weather: :fog, walkers }, 3)
+  for hook in 0..2 {
+    state.week.tonight.swap(hook, 2 * Int(Bay.over_stove) + hook)
+  }
+
+  while not is_done(state.night()) {
+    state.feed_stove()
+    state.pass_minute()
+  }
+
+  state
+}
+
+type Trouble = creak | crack | dead_fire
+
+fn has_happened(trouble: Trouble, room: Room) -> Bool {
+  strain = room.hooks[2 * Int(Bay.over_stove)]?.strain_percent() else panic("the hook is empty")
+  match trouble {
+    :creak => strain >= 25
+    :crack => strain == 100
+    :dead_fire => room.stove.fuel == 0
+  }
+}
+
+// Those who use the door bring no gear, so they don't change the minute when the trouble comes.
+test "however much happens in a minute, the notice fits, and tells or counts it all" (
+  trouble: Trouble,
+  has_twin: Bool,
+  is_coat: Bool,
+  comings: List<Bool>,
+) {
+  gear: List<Kind> = [if is_coat { :leather_coat } else { :leather_boots }]
+  ada = Walker { name: "Ada", arrives: 0, leaves: 800, gear, wetness: 850 }
+  var walkers: List<Walker> = [ada]
+  if has_twin { walkers.push(Walker { ..ada, name: "Ben" }) }
+  time = hot_night(walkers, night => has_happened(trouble, night.room)).night().time
+  var subjects: List<Text> = if trouble is :dead_fire {
+    ["fire"]
+  } else {
+    walkers.map(walker => "{walker.name}'s")
+  }
+
+  creaks: List<Text> = if trouble is :creak { subjects } else { [] }
+
+  for at, is_coming in comings.first_items(4) {
+    name: Text = ["Cai", "Dov", "Eva", "Fay"][at]
+    (arrives, leaves) = if is_coming { (time, 800) } else { (0, time) }
+    walkers.push(Walker { name, arrives, leaves, gear: [], wetness: 0 })
+    subjects.push(name)
+  }
+
+  text = hot_night(walkers, night => night.time == time).notice.text
+  expect text.char_count() <= 80
+  untold = subjects.count(subject => not text.contains(subject))
+  expect if untold == 0 { not text.contains("more") } else { text.ends_with(" +{untold} more") }
+  expect creaks.all(subject => text.contains(subject))
+  expect subjects.size - untold >= min(subjects.size, 3)
 }
