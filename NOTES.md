@@ -35,5 +35,7 @@
 - With both vents open, each moves half as much air again.
 - The clock stops when a walker arrives, when leather is a quarter of the way to cracking, and when
   the fire goes out with logs left. It also waits for a dialog, or a terminal that's too small.
+- A minute's news takes one line. If it's too long it's told briefly, beginning with what stopped
+  the clock, and whatever still doesn't fit is counted, as in "+2 more".
 - Quitting asks first while a week is under way. Ctrl-C doesn't ask.
 - Another week, after the last page, uses the next seed.

@@ -16,6 +16,9 @@ pub table Pace | beat: Duration | mark: Str {
 
 pub data Notice { text: Text, is_warning: Bool = false }
 
+// What's left of the screen's 80 columns after a notice's time.
+const news_width = 73
+
 pub type Stage = evening | night | guest_book | week_end
 
 // The night stands still while one of these is open.
@@ -116,7 +119,7 @@ pub fn App.pass_minute(edit self) {
   told = events.sorted_by(event => not needs_keeper(@night(), event))
   if needs_keeper(@night(), told[0]) { @is_paused = true }
   is_warning = events.any(event => event is :creaked(_) | :cracked(_) | :fire_went_out)
-  @announce(told.map(event => describe(@night(), event)).join(" "), is_warning)
+  @announce(news(@night(), told), is_warning)
 }
 
 fn App.announce(edit self, text: Str, is_warning: Bool) {
@@ -136,6 +139,21 @@ pub fn title_of(night: Night, item: Item) -> Text {
   "{night.owner_of(item).name}'s {item.kind.title}"
 }
 
+// One line for a minute's events: in full if there's room, or else briefly for as many as fit.
+fn news(night: Night, events: [Event]) -> Text {
+  in_full = events.map(event => describe(night, event)).join(" ")
+  if in_full.char_count() <= news_width { return in_full }
+
+  mentions = events.map(event => mention(night, event))
+  var line = mentions.join(" "), untold = 0
+  while line.char_count() > news_width {
+    untold += 1
+    line = "{mentions[..mentions.size - untold].join(" ")} +{untold} more"
+  }
+
+  line
+}
+
 fn describe(night: Night, event: Event) -> Text {
   match event {
     :arrived(walker) => "{walker.name} comes in dripping, and will leave at {clock(walker.leaves)}."
@@ -144,5 +162,15 @@ fn describe(night: Night, event: Event) -> Text {
     :creaked(item) => "A creak from {title_of(night, item)}. It's too hot there!"
     :cracked(item) => "Crack! That was {title_of(night, item)}."
     :fire_went_out => "The fire has gone out."
+  }
+}
+
+fn mention(night: Night, event: Event) -> Text {
+  match event {
+    :arrived(walker) => "{walker.name} is in."
+    :left(departure) => "{departure.walker.name} sets off."
+    :creaked(item) => "{night.owner_of(item).name}'s {item.kind.shape} creaked!"
+    :cracked(item) => "{night.owner_of(item).name}'s {item.kind.shape} cracked!"
+    :fire_went_out => "The fire is out."
   }
 }

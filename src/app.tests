@@ -129,8 +129,8 @@ fn hot_night(walkers: List<Walker>, is_done: fn(Night) -> Bool) -> App {
 
 type Trouble = creak | crack | dead_fire
 
-fn has_happened(trouble: Trouble, room: Room) -> Bool {
-  strain = room.hooks[2 * Int(Bay.over_stove)]?.strain_percent() else panic("the hook is empty")
+fn has_happened(trouble: Trouble, room: Room, owner: Size) -> Bool {
+  strain = room.gear_of(owner)[0].strain_percent()
   match trouble {
     :creak => strain >= 25
     :crack => strain == 100
@@ -149,11 +149,14 @@ test "however much happens in a minute, the notice fits, and tells or counts it 
   ada = Walker { name: "Ada", arrives: 0, leaves: 800, gear, wetness: 850 }
   var walkers: List<Walker> = [ada]
   if has_twin { walkers.push(Walker { ..ada, name: "Ben" }) }
-  time = hot_night(walkers, night => has_happened(trouble, night.room)).night().time
+  owners = List.filled_by(walkers.size, owner => Size(owner))
+  quiet = hot_night(walkers, night => owners.any(owner => has_happened(trouble, night.room, owner)))
+  time = quiet.night().time
+  hurt = owners.filter(owner => has_happened(trouble, quiet.night().room, owner))
   var subjects: List<Text> = if trouble is :dead_fire {
     ["fire"]
   } else {
-    walkers.map(walker => "{walker.name}'s")
+    hurt.map(owner => "{walkers[owner].name}'s")
   }
 
   creaks: List<Text> = if trouble is :creak { subjects } else { [] }
