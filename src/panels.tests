@@ -146,3 +146,14 @@ test "the controls show the fire, the logs and each vent" {
   expect frame_of(night).text().lines()[0].words().list().join(" ")
     == "f feed stove ■■■■■■■·· 1 log left r roof vent ajar w window wide"
 }
+
+test "the inspector has room for full, freezing air over the window" {
+  var night = Night(Evening { weather: :frost, walkers: List.filled(6, ada()) }, 0)
+  while night.room.air_in(:window_high).humidity_percent() < 100
+      or night.room.air_in(:window_high).temperature > -degree {
+    expect not night.is_over()
+    _ = night.pass_minute()
+  }
+
+  expect pane(night, 1, 2 * Int(Bay.window_high))[1].ends_with("°, 100% full")
+}
