@@ -4,6 +4,7 @@ import ./air { Share, capacity }
 import ./evening { Evening, Weather }
 import ./gear { Kind }
 import ./plan { Bay, hook_count }
+import ./vents { Vent }
 
 fn frame_of(night: Night, chosen: Hook = 0) -> tui.Frame {
   var session = ui.Session.new((80, 1 + max_party))
@@ -156,4 +157,21 @@ test "the inspector has room for full, freezing air over the window" {
   }
 
   expect pane(night, 1, 2 * Int(Bay.window_high))[1].ends_with("°, 100% full")
+}
+
+test "no line of the panels is cut off, on any hook, however a night is kept" (
+  seed: u32,
+  weather: Weather,
+  uses_vents: Bool,
+) {
+  var rng = random.new(seed)
+  var night = Night(Evening(edit rng, weather, max_party), each(0, 4, 20))
+  while not night.is_over() {
+    night.stoke_for(30, below_fuel: rng.below(2000))
+    night.swap(rng.below(hook_count), rng.below(hook_count))
+    if uses_vents and rng.chance(0.2) { night.turn_vent(Vent.all[rng.below(2)]) }
+    for hook in rng.below(2)..hook_count by 2 {
+      expect not frame_of(night, hook).text().contains("…")
+    }
+  }
 }
