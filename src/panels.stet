@@ -26,13 +26,13 @@ fn gauge(percent: Int, cells: Int, color: Color) -> List<Run> {
 
 pub fn show(night: Night, chosen: Hook) {
   controls(night)
-  ui.row(height: :fixed(max_party), () => {
+  ui.row(height: :fixed(max_party), gap: 1, () => {
     ui.column(
-      width: :fixed(43),
+      width: :fixed(42),
       () => for owner, walker in night.evening.walkers { walker_line(night, owner, walker) },
     )
     ui.separator()
-    ui.column(width: :fill, padding: (1, 0), () => inspector(night, chosen))
+    ui.column(width: :fill, () => inspector(night, chosen))
   })
 }
 
