@@ -4,6 +4,7 @@ import ./air { Share, capacity }
 import ./evening { Evening, Weather }
 import ./gear { Kind }
 import ./plan { Bay, hook_count }
+import ./room { water_on }
 import ./vents { Vent }
 
 fn frame_of(night: Night, chosen: Hook = 0) -> tui.Frame {
@@ -174,4 +175,28 @@ test "no line of the panels is cut off, on any hook, however a night is kept" (
       expect not frame_of(night, hook).text().contains("…")
     }
   }
+}
+
+// What the inspector says of the thing on a hook, and the milligrams that it then really loses.
+fn said_and_lost(night: Night, hook: Hook) -> (Text, Int) {
+  var later = copy night
+  _ = later.pass_minute()
+  said = pane(night, 1, hook).last() else panic("the inspector is blank")
+  (said, water_on(night.room.hooks[hook]) - water_on(later.room.hooks[hook]))
+}
+
+test "a cold coat that's hung over the stove gathers water until it's warm, and no longer" {
+  ben = Walker { ..ada(), name: "Ben", arrives: 120, gear: [:wool_coat] }
+  var night = night_of([ada(), ben]), has_gathered = false
+  hook = 2 * Int(Bay.over_stove)
+  night.stoke_for(120)
+  night.swap(3, hook)
+  for _ in 0..30 {
+    (said, lost) = said_and_lost(night, hook)
+    expect (said == "Water is settling on it.") == (lost < 0)
+    if lost < 0 { has_gathered = true }
+    night.stoke_for(1)
+  }
+
+  expect has_gathered and said_and_lost(night, hook).0 == "Drying."
 }
