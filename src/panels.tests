@@ -200,3 +200,31 @@ test "a cold coat that's hung over the stove gathers water until it's warm, and 
 
   expect has_gathered and said_and_lost(night, hook).0 == "Drying."
 }
+
+test "what the inspector says is happening to a thing is what the next minute does" (
+  seed: u32,
+  weather: Weather,
+) {
+  var rng = random.new(seed)
+  var night = Night(Evening(edit rng, weather, max_party), 20)
+
+  // Nobody leaves before 04:00, so only the air takes water from a hook.
+  while night.time < evening.at_time(3, 59) {
+    for hook in 0..hook_count {
+      if night.room.hooks[hook] is none { continue }
+      (said, lost) = said_and_lost(night, hook)
+      outlook_said = Outlook.all.first_where(each_one => each_one.text == said)
+      match outlook_said else panic("the last line isn't an outlook") {
+        :gathering => expect lost < 0
+        :stalled => expect 0 <= lost < 100
+        :drying => expect lost >= 100
+        :wet_inside => expect lost >= 0
+        :cracked | :rushed | :dry => {}
+      }
+    }
+
+    night.swap(rng.below(hook_count), rng.below(hook_count))
+    night.stoke_for(rng.between(1, 60), below_fuel: rng.below(2000))
+    night.turn_vent(Vent.all[rng.below(2)])
+  }
+}
