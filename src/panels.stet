@@ -1,13 +1,14 @@
 // The readings under the picture: the stove and vents, the walkers, and the chosen hook.
 import extra/term_ui as ui
 import extra/tui { Color, Run, Style }
-import ./air { Air, degree }
+import ./air { degree }
 import ./app
 import ./evening { Walker, clock, max_party }
 import ./gear { Dryness, Item, dryness_at }
 import ./guest_book
 import ./night { Night }
 import ./plan { Hook, bay_of }
+import ./room { Room, water_on }
 import ./sprites
 import ./stove { firebox_logs, log_weight }
 
@@ -102,7 +103,7 @@ fn inspector(night: Night, hook: Hook) {
   layer_line("inside", item.core_percent(), dryness_color(dryness_at(item.core_percent())))
   if item.kind.is_leather { layer_line("strain", item.strain_percent(), :red) }
 
-  prospect = outlook(item, beside)
+  prospect = outlook(item, next_loss(night.room, hook))
   ui.label(prospect.text, style: Style { color: prospect.color })
 }
 
@@ -123,24 +124,19 @@ table Outlook | text: Str                            | color: Color {
 // Less than this in a minute wouldn't dry a pair of socks overnight.
 const slow_milligrams = 100
 
-// This tries a minute on a copy, so that it can't disagree with what the room does.
-fn outlook(item: Item, beside: Air) -> Outlook {
+// The water that a hook's gear will lose in the coming minute. This tries the minute on a copy of
+// the whole room, since the stove, the vents and the other bays all have a say.
+fn next_loss(room: Room, hook: Hook) -> Int {
+  var later = copy room
+  later.pass_minute()
+  water_on(room.hooks[hook]) - water_on(later.hooks[hook])
+}
+
+fn outlook(item: Item, lost: Int) -> Outlook {
   if item.is_cracked() { return :cracked }
   if item.is_rushed() { return :rushed }
   if item.dryness() is :dry { return :dry }
-
-  var later = copy item, later_air = beside
-  later.pass_minute(edit later_air, item.temperature)
-  lost = item.water() - later.water()
   if lost < 0 { return :gathering }
   if dryness_at(item.surface_percent()) is :dry { return :wet_inside }
   if lost < slow_milligrams { :stalled } else { :drying }
-}
-
-test "the outlook says what the air is doing to a thing" {
-  warm = Item.new(:wool_socks, 0, 800, 20 * degree)
-  cold = Item.new(:wool_socks, 0, 800, 5 * degree)
-  expect outlook(warm, Air.with_humidity(20 * degree, 500)) == :drying
-  expect outlook(warm, Air.with_humidity(20 * degree, 1000)) == :stalled
-  expect outlook(cold, Air.with_humidity(20 * degree, 800)) == :gathering
 }

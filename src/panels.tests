@@ -1,10 +1,9 @@
 // What's expected here is worked out from the room's milligrams, and not by the code that's drawn.
 import random
-import ./air { Share, capacity }
+import ./air { Air, Share, capacity }
 import ./evening { Evening, Weather }
 import ./gear { Kind }
 import ./plan { Bay, hook_count }
-import ./room { water_on }
 import ./vents { Vent }
 
 fn frame_of(night: Night, chosen: Hook = 0) -> tui.Frame {
@@ -93,11 +92,25 @@ test "the inspector follows boots from sodden to cracked" {
     == ["Drying.", "Too hot! The leather is straining.", "Cracked beyond mending."]
 }
 
+fn outlook_in(item: Item, beside: Air) -> Outlook {
+  var later = copy item, later_air = beside
+  later.pass_minute(edit later_air, item.temperature)
+  outlook(item, item.water() - later.water())
+}
+
+test "the outlook says what the air is doing to a thing" {
+  warm = Item.new(:wool_socks, 0, 800, 20 * degree)
+  cold = Item.new(:wool_socks, 0, 800, 5 * degree)
+  expect outlook_in(warm, Air.with_humidity(20 * degree, 500)) == :drying
+  expect outlook_in(warm, Air.with_humidity(20 * degree, 1000)) == :stalled
+  expect outlook_in(cold, Air.with_humidity(20 * degree, 800)) == :gathering
+}
+
 test "the outlook tells a dry outside from a dry thing" {
   var boots = Item.new(:leather_boots, 0, 850, 25 * degree), seen = List<Outlook>()
   for _ in 0..900 {
     var beside = Air.with_humidity(25 * degree, 300)
-    seen.push_unique(outlook(boots, beside))
+    seen.push_unique(outlook_in(boots, beside))
     boots.pass_minute(edit beside, 25 * degree)
   }
 
@@ -187,18 +200,19 @@ fn said_and_lost(night: Night, hook: Hook) -> (Text, Int) {
 
 test "a cold coat that's hung over the stove gathers water until it's warm, and no longer" {
   ben = Walker { ..ada(), name: "Ben", arrives: 120, gear: [:wool_coat] }
-  var night = night_of([ada(), ben]), has_gathered = false
+  var night = night_of([ada(), ben]), seen = List<Text>()
   hook = 2 * Int(Bay.over_stove)
   night.stoke_for(120)
   night.swap(3, hook)
   for _ in 0..30 {
     (said, lost) = said_and_lost(night, hook)
     expect (said == "Water is settling on it.") == (lost < 0)
-    if lost < 0 { has_gathered = true }
+    seen.push_unique(said)
     night.stoke_for(1)
   }
 
-  expect has_gathered and said_and_lost(night, hook).0 == "Drying."
+  expect seen == ["Water is settling on it.", "Drying.", "Dry outside. The inside is slow."]
+  expect night.room.gear_of(1)[0].surface_percent() <= 15
 }
 
 test "what the inspector says is happening to a thing is what the next minute does" (
