@@ -242,3 +242,12 @@ test "what the inspector says is happening to a thing is what the next minute do
     night.turn_vent(Vent.all[rng.below(2)])
   }
 }
+
+fn fire_cells(night: Night) -> Int { frame_of(night).text().lines()[0].count("■") }
+
+test "each log in the stove is three cells of its gauge" {
+  var night = night_of([ada()])
+  logs = each(1..=3)
+  for _ in 1..logs { night.feed_stove() }
+  expect fire_cells(night) == 3 * logs
+}
