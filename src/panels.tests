@@ -251,3 +251,17 @@ test "each log in the stove is three cells of its gauge" {
   for _ in 1..logs { night.feed_stove() }
   expect fire_cells(night) == 3 * logs
 }
+
+test "a log goes in just when the gauge has three empty cells, and only a dead fire shows none" {
+  var night = night_of([ada()])
+  for _ in 0..each(0..=2) { night.feed_stove() }
+  for _ in 0..240 {
+    var fed = copy night
+    fed.feed_stove() catch _ {}
+    expect (fed.room.stove.logs < night.room.stove.logs) == (fire_cells(night) <= 6)
+    expect (fire_cells(night) == 0) == (night.room.stove.fuel == 0)
+    _ = night.pass_minute()
+  }
+
+  expect night.room.stove.fuel == 0
+}
