@@ -20,8 +20,8 @@ fn tinted(text: Str, color: Color) -> Run { Run { text, style: Style { color } }
 fn line(runs: List<Run>) { ui.styled_text(runs, wraps: false) }
 
 // Anything above nothing shows at least one cell.
-fn gauge(percent: Int, cells: Int, color: Color) -> List<Run> {
-  filled = (percent * cells).ceil_div(100)
+fn gauge(amount: Int, full: Int, cells: Int, color: Color) -> List<Run> {
+  filled = (amount * cells).ceil_div(full)
   [tinted("■".repeat(filled), color), Run { text: "·".repeat(cells - filled), style: faint }]
 }
 
@@ -39,7 +39,7 @@ pub fn show(night: Night, chosen: Hook) {
 
 fn controls(night: Night) {
   room = night.room
-  fire = gauge((room.stove.fuel * 100).ceil_div(firebox_logs * log_weight), 9, :red)
+  fire = gauge(room.stove.fuel, firebox_logs * log_weight, 9, :red)
   line(
     [Run { text: "f", style: key_style }, plain(" feed stove ")] + fire + [
       plain(" {room.stove.logs.with_noun("log", "logs")} left".pad_end(17)),
@@ -108,7 +108,9 @@ fn inspector(night: Night, hook: Hook) {
 }
 
 fn layer_line(title: Str, percent: Int, color: Color) {
-  line([plain(title.pad_end(8))] + gauge(percent, 20, color) + [plain("{percent}%".pad_start(5))])
+  line(
+    [plain(title.pad_end(8))] + gauge(percent, 100, 20, color) + [plain("{percent}%".pad_start(5))]
+  )
 }
 
 table Outlook | text: Str                            | color: Color {

@@ -154,12 +154,12 @@ test "the controls show the fire, the logs and each vent" {
   var night = night_of([ada()], logs: 2)
   night.turn_vent(:roof)
   expect frame_of(night).text().lines()[0].words().list().join(" ")
-    == "f feed stove ■■■■····· 2 logs left r roof vent ajar w window shut"
+    == "f feed stove ■■■······ 2 logs left r roof vent ajar w window shut"
   night.feed_stove()
   night.turn_vent(:window)
   night.turn_vent(:window)
   expect frame_of(night).text().lines()[0].words().list().join(" ")
-    == "f feed stove ■■■■■■■·· 1 log left r roof vent ajar w window wide"
+    == "f feed stove ■■■■■■··· 1 log left r roof vent ajar w window wide"
 }
 
 test "the inspector has room for full, freezing air over the window" {
