@@ -61,9 +61,10 @@ The numbers are those of the rules in NOTES.md.
    never means fewer stars. Each night's page is kept as it was written, in order, and the week's
    stars are the sum of its pages'.
 
-Unburned logs are kept, and ten are added each day. The clock stops when a walker arrives, when
-leather on the racks passes a quarter of the way to cracking, and when the fire goes out with a log
-left.
+A log leaves the basket only when the stove is fed, which works whenever there's a log and room for
+it. Unburned logs are kept, and ten are added each day. A vent changes only when it's turned. The
+game is marked as paused when a walker arrives, when leather on the racks passes a quarter of the
+way to cracking, and when the fire goes out with a log left.
 
 ## Where the proofs stop
 - They take the curve of the air's capacity, and the tables of gear, bays and vents, as given.
@@ -81,8 +82,8 @@ left.
   dry, that thick things dry outside first, and that cold gear does gather water.
 - How heat and air move about the room, and how the stove burns.
 - Each evening's weather, walkers and times, and how wet and warm their gear comes in.
-- That the clock stops for nothing else, that it waits for a dialog or a small terminal, and that
-  quitting asks first.
+- That nothing else pauses the game, that the clock waits for a pause, a dialog or a small
+  terminal, and that quitting asks first.
 - The balance: a scripted keeper who's careful earns at least 85% of the stars over four sample
   weeks, and fewer if it neglects the racks, the stove or the vents.
 - The remarks in the guest book, the week's possible stars and its verdict, the notices and the keys.

@@ -35,6 +35,9 @@ pub type Night {
     @evening == old @evening and (old @departures).is_prefix_of(@departures)
   }
   claim every method except [pass_minute] { @time == old @time and @departures == old @departures }
+  // Only the keeper takes a log from the basket, or turns a vent.
+  claim every method except [feed_stove] { @room.stove.logs == old @room.stove.logs }
+  claim every method except [turn_vent] { @room.vents == old @room.vents }
 
 spec fn count_due(walkers: [Walker], time: Int, owner: Int, kind: Kind) -> Int {
   walker = walkers.get(owner) else return 0
@@ -76,8 +79,21 @@ pub fn Night.is_over(self) -> Bool {
 
 pub fn Night.owner_of(self, item: Item) -> read Walker { @evening.walkers[item.owner] }
 
-pub fn Night.feed_stove(edit self) { @room.feed_stove() }
-pub fn Night.turn_vent(edit self, vent: Vent) { @room.turn_vent(vent) }
+pub fn Night.feed_stove(edit self) {
+  claim fails == (old @room.stove.logs == 0 or old @room.stove.fuel > 2000)
+  claim @room.stove.logs == old @room.stove.logs - if fails { 0 } else { 1 }
+  claim @room.stove.fuel == old @room.stove.fuel + if fails { 0 } else { 1000 }
+
+  @room.feed_stove()
+}
+
+pub fn Night.turn_vent(edit self, vent: Vent) {
+  claim (@room.vents.roof != old @room.vents.roof) == (vent is :roof)
+  claim (@room.vents.window != old @room.vents.window) == (vent is :window)
+
+  @room.turn_vent(vent)
+}
+
 pub fn Night.swap(edit self, a: Hook, b: Hook) { @room.swap(a, b) }
 
 // Returns what happened in the minute.
@@ -151,7 +167,7 @@ fn use_door(
 
   claim room.packed - water_taken(departures) == old room.packed - water_taken(old departures)
   claim room.air == old room.air and room.puddles == old room.puddles
-  claim room.stove == old room.stove
+  claim room.stove == old room.stove and room.vents == old room.vents
   claim every hook in 0..hook_count {
     room.hooks[hook] == (old room).hooks[hook] or (room.hooks[hook]?.strain else 0) == 0
   }

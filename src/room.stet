@@ -44,6 +44,8 @@ pub type Room {
   }
   claim every method except [take_down] { @packed == old @packed }
   claim every method except [hang, swap, take_down, pass_minute] { @hooks == old @hooks }
+  claim every method except [feed_stove] { @stove.logs == old @stove.logs }
+  claim every method except [turn_vent] { @vents == old @vents }
   claim every method { @outdoors == old @outdoors }
 
 pub fn water_on(hook: Item?) -> Int {

@@ -40,7 +40,7 @@ pub fn Vents.turn(edit self, vent: Vent) {
 pub fn Vents.has_through_draught(self) -> Bool { @roof != :shut and @window != :shut }
 
 pub fn Vents.exchange(self, vent: Vent) -> Share {
-  claim if @opening(vent) == :shut { result == 0 } else { result > 0 }
+  claim (result == 0) == if vent is :roof { @roof == :shut } else { @window == :shut }
   claim result
     == @opening(vent).exchange * (if @roof == :shut or @window == :shut { 2 } else { 3 }) / 2
 
