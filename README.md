@@ -67,12 +67,13 @@ game is marked as paused when a walker arrives, when leather on the racks passes
 way to cracking, and when the fire goes out with a log left.
 
 ## Where the proofs stop
-- They take the curve of the air's capacity, and the tables of gear, bays and vents, as given.
+- They take the curve of the air's capacity, the formulas for warmth, and the tables of gear, bays
+  and vents, as given.
 - Rules 2 to 5 are proved of the steps that make up a minute: one thing's drying, the racks'
   drying, and the settling. Of the whole minute it's proved that the account balances, that no air
-  is overfull, that nothing loses more than its surface held, and that strain never goes down or
-  brings a crack without warning. That a minute runs each step once, with the right warmth, is only
-  tested.
+  is overfull, that nothing loses more than its surface held, and all of rule 5, with each thing
+  warmed and strained once, at its own bay's warmth. That a minute warms, mixes and settles the air
+  once each is only tested.
 - They end at the numbers and entries that the screen is given. Drawing those is only tested.
 - They're about calls that return, and don't show that the game never panics. The claims about the
   screen's figures and the week's pages also assume that working those out doesn't overflow.

@@ -93,7 +93,7 @@ fn Item.stress(self) -> Int {
 }
 
 // Thousandths of a degree over 30°, times the share by which the core is wetter than the surface.
-spec fn rushing(item: Item) -> Int {
+pub spec fn rushing(item: Item) -> Int {
   gap = item.core / item.kind.core_grams - item.surface / item.kind.surface_grams
   is_wet_inside = item.core >= 160 * item.kind.core_grams
   if item.kind.is_leather and item.temperature > 30_000 and is_wet_inside and gap > 0 {
@@ -113,6 +113,7 @@ pub fn Item.is_rushed(self) -> Bool {
 // stove's glow or a cold wall can make very different from the air's.
 pub fn Item.pass_minute(edit self, edit beside: Air, warmth: Temperature) {
   claim beside.temperature == old beside.temperature
+  claim @temperature == toward(old @temperature, warmth, @kind.warming)
 
   // What the thing loses, the air gains.
   claim @water() + beside.vapour == (old self).water() + old beside.vapour

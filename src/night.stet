@@ -2,8 +2,8 @@
 import ./air { Air, toward }
 import ./evening { Evening, Minute, Walker }
 import ./gear { Item, Kind }
-import ./plan { Bay, Hook, hook_count }
-import ./room { Room, count_hung }
+import ./plan { Bay, Hook, bay_of, hook_count }
+import ./room { Room, count_hung, hung_a_minute, is_same_thing }
 import ./vents { Vent }
 
 // What a walker found as they left.
@@ -94,7 +94,13 @@ pub fn Night.turn_vent(edit self, vent: Vent) {
   @room.turn_vent(vent)
 }
 
-pub fn Night.swap(edit self, a: Hook, b: Hook) { @room.swap(a, b) }
+pub fn Night.swap(edit self, a: Hook, b: Hook) {
+  claim every hook in 0..hook_count {
+    @room.hooks[hook] == (old @room).hooks[if hook == a { b } else if hook == b { a } else { hook }]
+  }
+
+  @room.swap(a, b)
+}
 
 // Returns what happened in the minute.
 pub fn Night.pass_minute(edit self) -> List<Event> {
@@ -105,6 +111,14 @@ pub fn Night.pass_minute(edit self) -> List<Event> {
     == (old @departures).map(gone => gone.walker)
       + @evening.walkers.filter(walker => walker.leaves == @time)
   claim every gone in @departures[(old @departures).size..] { found(gone, @room) }
+
+  // The gear of those who stay is still where it was hung, and has had its minute there.
+  claim every hook in 0..hook_count {
+    if stays((old @room).hooks[hook], @evening.walkers, @time) {
+      is_same_thing(@room.hooks[hook], (old @room).hooks[hook])
+        and hung_a_minute(@room.hooks[hook], (old @room).hooks[hook], @room.warmth_at(bay_of(hook)))
+    }
+  }
 
   // The keeper hears of all that the clock has to stop for.
   claim result.has(:fire_went_out) == (old @room.stove.fuel > 0 and @room.stove.fuel == 0)
@@ -122,6 +136,10 @@ pub fn Night.pass_minute(edit self) -> List<Event> {
   @room.pass_minute()
   @time += 1
   noises(before, @room) + use_door(edit @room, edit @departures, @evening.walkers, @time)
+}
+
+spec fn stays(hung: Item?, walkers: [Walker], time: Int) -> Bool {
+  hung is some(item) and walkers.get(item.owner)?.leaves != time
 }
 
 // The leather on a hook has just come a quarter of the way to cracking.
@@ -168,8 +186,13 @@ fn use_door(
   claim room.packed - water_taken(departures) == old room.packed - water_taken(old departures)
   claim room.air == old room.air and room.puddles == old room.puddles
   claim room.stove == old room.stove and room.vents == old room.vents
+  claim room.outdoors == old room.outdoors
   claim every hook in 0..hook_count {
     room.hooks[hook] == (old room).hooks[hook] or (room.hooks[hook]?.strain else 0) == 0
+  }
+
+  claim every hook in 0..hook_count {
+    if stays((old room).hooks[hook], walkers, time) { room.hooks[hook] == (old room).hooks[hook] }
   }
 
   claim not result.has(:fire_went_out)

@@ -1,6 +1,6 @@
 // The drying room: its air, its puddles, its racks and its stove, and the account of its water.
 import ./air { Air, Milligrams, Share, Temperature, capacity, degree, mix, toward }
-import ./gear { Item, Kind }
+import ./gear { Item, Kind, rushing }
 import ./plan { Bay, Hook, bay_at, bay_count, bay_of, columns, hook_count }
 import ./stove { Stove }
 import ./vents { Vent, Vents }
@@ -54,7 +54,7 @@ pub fn water_on(hook: Item?) -> Int {
   if hook is some(item) { item.surface + item.core } else { 0 }
 }
 
-spec fn is_same_thing(later: Item?, earlier: Item?) -> Bool {
+pub spec fn is_same_thing(later: Item?, earlier: Item?) -> Bool {
   later?.owner == earlier?.owner
     and later?.kind == earlier?.kind
     and (later?.strain else 0) >= (earlier?.strain else 0)
@@ -70,6 +70,13 @@ spec fn harmed_only_if_rushed(later: Item?, earlier: Item?) -> Bool {
   (some(item), some(was)) = (later, earlier) else return true
   item.strain == was.strain
     or (item.temperature > 30_000 and item.core >= 160 * item.kind.core_grams)
+}
+
+// It has had one minute's warming or cooling, and one minute's strain.
+pub spec fn hung_a_minute(later: Item?, earlier: Item?, warmth: Temperature) -> Bool {
+  (some(item), some(was)) = (later, earlier) else return true
+  item.temperature == toward(was.temperature, warmth, was.kind.warming)
+    and item.strain == was.strain + rushing(item)
 }
 
 spec fn dried_from_outside(later: Item?, earlier: Item?) -> Bool {
@@ -204,6 +211,11 @@ pub fn Room.pass_minute(edit self) {
   claim every hook in 0..hook_count { had_warning(@hooks[hook], (old @hooks)[hook]) }
   claim every hook in 0..hook_count { harmed_only_if_rushed(@hooks[hook], (old @hooks)[hook]) }
 
+  // Every thing has its minute, once, at the warmth that its rail is given to show.
+  claim every hook in 0..hook_count {
+    hung_a_minute(@hooks[hook], (old @hooks)[hook], @warmth_at(bay_of(hook)))
+  }
+
   // Nothing loses more than its surface held.
   claim every hook in 0..hook_count { dried_from_outside(@hooks[hook], (old @hooks)[hook]) }
 
@@ -286,6 +298,10 @@ fn dry_gear(
   claim every hook in 0..hook_count { dried_from_outside(hooks[hook], (old hooks)[hook]) }
   claim every hook in 0..hook_count { had_warning(hooks[hook], (old hooks)[hook]) }
   claim every hook in 0..hook_count { harmed_only_if_rushed(hooks[hook], (old hooks)[hook]) }
+  claim every hook in 0..hook_count {
+    warmth = warmth_in(bay_of(hook), bays[hook / 2], iron, outdoors)
+    hung_a_minute(hooks[hook], (old hooks)[hook], warmth)
+  }
 
   // Gear trades water only with its own bay's air, and can't dry past what that air will hold.
   claim every bay in 0..hook_count / 2 {
@@ -314,6 +330,7 @@ fn warmth_in(bay: Bay, bay_air: Air, iron: Temperature, outdoors: Temperature) -
 fn settle(edit bays: [Air; bay_count], edit puddles: [Milligrams; columns], outdoors: Temperature) {
   claim water_in_air(bays) + puddles.sum() == water_in_air(old bays) + (old puddles).sum()
   claim every bay_air in bays { bay_air.vapour <= capacity(bay_air.temperature) }
+  claim every at in 0..bay_count { bays[at].temperature == (old bays)[at].temperature }
 
   // No water moves sideways as it settles, and none rises from a puddle to a high bay.
   claim every column in 0..columns {
