@@ -59,7 +59,7 @@ The numbers are those of the rules in NOTES.md.
    and for all that lay in puddles in that minute. So five stars mean dry, sound gear and under
    300 g on the floor, and a crack means two at most. Drier gear, less strain or a drier floor
    never means fewer stars. Each night's page is kept as it was written, in order, and the week's
-   stars are the sum of its pages'.
+   stars are the sum of its pages', out of five for each entry.
 
 A log leaves the basket only when the stove is fed, which works whenever there's a log and room for
 it. Unburned logs are kept, and ten are added each day. A vent changes only when it's turned. The
@@ -87,7 +87,7 @@ way to cracking, and when the fire goes out with a log left.
   terminal, and that quitting asks first.
 - The balance: a scripted keeper who's careful earns at least 85% of the stars over four sample
   weeks, and fewer if it neglects the racks, the stove or the vents.
-- The remarks in the guest book, the week's possible stars and its verdict, the notices and the keys.
+- The remarks in the guest book, the week's verdict, the notices and the keys.
 - The screens. The readings in the inspector, in the walkers' lines, on the rails and on the pages,
   and the puddles that are drawn, are compared with the game's own numbers. Most colours aren't.
 

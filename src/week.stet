@@ -73,8 +73,15 @@ pub fn Week.score(self) -> Score {
   claim result.stars
     == @earlier_pages.sum(page => page.sum(entry => entry.stars))
       + @page().sum(entry => entry.stars)
+  claim result.possible == 5 * (@earlier_pages.sum(page => page.size) + @tonight.departures.size)
 
-  score(@pages().flat_map(page => page))
+  pages = @pages()
+  proof entries_add_up(pages)
+  score(pages.flat_map(page => page))
+}
+
+proof fn entries_add_up(pages: [List<Entry>]) {
+  claim pages.flat_map(page => page).size == pages.sum(page => page.size)
 }
 
 table verdict_at(percent: Int) -> Str {
