@@ -76,7 +76,7 @@ way to cracking, and when the fire goes out with a log left.
   once each is only tested.
 - They end at the numbers and entries that the screen is given. Drawing those is only tested.
 - They're about calls that return, and don't show that the game never panics. The claims about the
-  screen's figures and the week's pages also assume that working those out doesn't overflow.
+  week's pages also assume that working those out doesn't overflow.
 
 ## What's only tested
 - That the air's capacity is close to real air's and grows with warmth, that gear and puddles do

@@ -7,6 +7,7 @@ pub data Account { brought_in: Int, gear: Int, air: Int, puddles: Int, vented: I
 // Rounding every part down would seem to lose a few grams. The air takes on the others' fractions,
 // since it's always changing and nobody is judged on it.
 pub fn Account.of(room: Room) -> Account {
+  claim never panics
   claim result.gear + result.air + result.puddles + result.vented + result.packed
     == result.brought_in
   claim is_rounded_down(result.brought_in, room.brought_in)
