@@ -5,6 +5,12 @@
   damp gear. That water counts as still being in gear, and the account shows it as "packed".
 - The spec doesn't say how long a game lasts, or whether it's saved. It's a week of seven nights,
   and nothing is saved.
+- Should a creak always come in time for one move to save the leather? It comes once, at a quarter
+  of the way, and leather cools slowly. Over a full stove on a mild night, a thing that's moved at
+  once can still crack unless the vents are opened too. The alternative is an earlier creak.
+- Should the inspector tell a cold thing from full air? It says "The air's too full" of a wet thing
+  that's hardly drying, even when the air is under half full and the thing is just too cold for it.
+  The alternative is a second message that blames the cold.
 
 ## Rules that must always hold
 1. Every gram that's brought in is in gear, air or puddles, or is recorded as vented outdoors.
@@ -24,7 +30,8 @@
   weather comes once. Weather doesn't change during a night.
 - The first walker of a night brings leather boots. In a party of four or more, the last comes in
   from 21:00 and leaves from 07:30.
-- Walkers hang their own gear on the free hooks nearest the door, whether or not that's safe for it.
+- Walkers hang their own gear in the bays nearest the door that have a free hook, left hook first,
+  whether or not that's safe for it.
 - Moving gear takes no time. A thing that's picked up stays on its hook until it's put down.
 - Ten logs come each day, and unburned ones in the basket are kept. The stove holds three, starts
   each night with one for free, and relights when it's fed.
@@ -32,6 +39,7 @@
   brought in counts the evening's own air, and any water that comes in through a vent.
 - What condenses in a bay drips into the puddle in its own column, which only the low bay's air
   dries.
+- Degrees and percents are shown without their fractions, so leather can strain at a reading of 30°.
 - With both vents open, each moves half as much air again.
 - The clock stops when a walker arrives, when leather is a quarter of the way to cracking, and when
   the fire goes out with logs left. It also waits for a dialog, or a terminal that's too small.

@@ -89,7 +89,8 @@ way to cracking, and when the fire goes out with a log left.
   weeks, and fewer if it neglects the racks, the stove or the vents.
 - The remarks in the guest book, the week's verdict, the notices and the keys.
 - The screens. The readings in the inspector, in the walkers' lines, on the rails and on the pages,
-  and the puddles that are drawn, are compared with the game's own numbers. Most colours aren't.
+  and the puddles that are drawn, are compared with the game's own numbers, and the inspector's
+  outlook with what the next minute does. Most colours aren't tested.
 
 ## What's checked at run time
 Indexes, overflow, the range of temperatures, that there's a free hook for each thing, and that a
