@@ -62,9 +62,9 @@ The numbers are those of the rules in NOTES.md.
    stars are the sum of its pages', out of five for each entry.
 
 A log leaves the basket only when the stove is fed, which works whenever there's a log and room for
-it. Unburned logs are kept, and ten are added each day. A vent changes only when it's turned. The
-game is marked as paused when a walker arrives, when leather on the racks passes a quarter of the
-way to cracking, and when the fire goes out with a log left.
+it. Unburned logs are kept, and ten are added each day. During a night, a vent changes only when it's
+turned. The game is marked as paused when a walker arrives, when leather on the racks passes a
+quarter of the way to cracking, and when the fire goes out with a log left.
 
 ## Where the proofs stop
 - They take the curve of the air's capacity, the formulas for warmth, and the tables of gear, bays
