@@ -351,6 +351,11 @@ fn settle(edit bays: [Air; bay_count], edit puddles: [Milligrams; columns], outd
   }
 
   for at, bay in Bay.all {
+    // The prover can find this for itself, but only by its longer search.
+    invariant every column in 0..columns {
+      air_over(bays, column) + puddles[column] == air_over(old bays, column) + (old puddles)[column]
+    }
+
     surface = coldest_surface(bay, bays[at], outdoors)
     if not bay.is_high { bays[at].take_up(edit puddles[bay.column], surface) }
     puddles[bay.column] += bays[at].condense(surface)
