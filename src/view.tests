@@ -1,6 +1,6 @@
 // A Session runs the view with no terminal.
-import ./plan { Bay }
-import ./evening { Evening, Walker, Weather }
+import ./plan { Bay, Hook }
+import ./evening { Evening, Walker, Weather, at_time }
 import ./night { Night }
 import ./gear
 import ./vents
@@ -15,8 +15,8 @@ fn Game.at_start(seed: Int = 1) -> Game {
 }
 
 // A game whose first night has begun.
-fn Game.new() -> Game {
-  var game = Game.at_start()
+fn Game.new(seed: Int = 1) -> Game {
+  var game = Game.at_start(seed)
   _ = game.press("\r")
   game
 }
@@ -48,6 +48,21 @@ fn Game.run_until_stopped(edit self) -> Text {
   while not @state.is_paused and not @state.night().is_over() { @state.pass_minute() }
   @press("")
 }
+
+// Runs the night to this time, whatever stops the clock on the way.
+fn Game.run_to(edit self, hour: Int, minute: Int) {
+  while @state.night().time < at_time(hour, minute) { @state.pass_minute() }
+}
+
+fn Game.swap(edit self, a: Hook, b: Hook) { @state.week.tonight.swap(a, b) }
+
+// Returns the screen with this hook chosen.
+fn Game.inspect(edit self, hook: Hook) -> Text {
+  @state.cursor = hook
+  @press("")
+}
+
+fn left_hook(bay: Bay) -> Hook { 2 * Int(bay) }
 
 fn Game.kind_on(self, hook: Int) -> gear.Kind? { @state.night().room.hooks[hook]?.kind }
 
@@ -113,9 +128,7 @@ test "when two things creak in one minute, both are named" {
   ada = Walker { name: "Ada", arrives: 0, leaves: 700, gear: [:leather_boots], wetness: 850 }
   var game =
     Game.on_evening(Evening { weather: :fog, walkers: [ada, Walker { ..ada, name: "Ben" }] })
-  for hook in 0..2 {
-    game.state.week.tonight.swap(hook, 2 * Int(Bay.over_stove) + hook)
-  }
+  for hook in 0..2 { game.swap(hook, left_hook(:over_stove) + hook) }
 
   _ = game.press("ff")
   notice = game.run_until_stopped().lines()[22]
@@ -149,6 +162,30 @@ test "the panels show who's in, who's due, and both layers of the chosen thing" 
     part => screen.contains(part)
   )
   expect game.press("hhh").contains("An empty hook")
+}
+
+test "the inspector blames the cold for socks by the window, in air that has room" {
+  var game = Game(seed: 3)
+  game.swap(0, left_hook(:window_low))
+  game.run_to(19, 49)
+  screen = game.inspect(left_hook(:window_low))
+  expect screen.contains("Jon's wool socks, at 17°")
+  expect screen.contains("Air by the window: 24°, 59% full")
+  expect screen.contains("Too cold to dry in this air.")
+}
+
+test "the inspector blames the air by the door as it fills, until water settles" {
+  var game = Game(seed: 3)
+  for (hour, minute, hook, thing, full, said) in [
+    (20, 10, 0, "Jon's wool socks", 76, "Hardly drying. The air's too full."),
+    (21, 0, 1, "Jon's leather boots", 99, "Hardly drying. The air's too full."),
+    (21, 0, 0, "Jon's wool socks", 99, "Water is settling on it."),
+  ] {
+    game.run_to(hour, minute)
+    screen = game.inspect(hook)
+    expect [thing, "Air by the door:", said].all(part => screen.contains(part))
+    expect screen.contains(", {full}% full")
+  }
 }
 
 test "the water on the screen adds up, all night" {
