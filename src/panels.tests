@@ -243,6 +243,33 @@ test "what the inspector says is happening to a thing is what the next minute do
   }
 }
 
+test "the inspector blames the air only from a reading of 70%, and the cold only below it" (
+  seed: u32,
+  weather: Weather,
+) {
+  var rng = random.new(seed)
+  var night = Night(Evening(edit rng, weather, each(2, max_party)), 20)
+  while not night.is_over() {
+    for hook in 0..hook_count {
+      if night.room.hooks[hook] is none { continue }
+      rows = pane(night, 1, hook)
+      [full] = rows[1].words().filter_map(word => (try word.strip_suffix("%")).to_int())
+        else panic("the second line isn't about the air")
+      expect not rows.has(
+        if full < 70 {
+          "Hardly drying. The air's too full."
+        } else {
+          "Too cold to dry in this air."
+        }
+      )
+    }
+
+    night.swap(rng.below(hook_count), rng.below(hook_count))
+    night.stoke_for(rng.between(1, 60), below_fuel: rng.below(2000))
+    night.turn_vent(Vent.all[rng.below(2)])
+  }
+}
+
 fn fire_cells(night: Night) -> Int { frame_of(night).text().lines()[0].count("■") }
 
 test "each log in the stove is three cells of its gauge" {
