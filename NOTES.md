@@ -8,9 +8,6 @@
 - Should a creak always come in time for one move to save the leather? It comes once, at a quarter
   of the way, and leather cools slowly. Over a full stove on a mild night, a thing that's moved at
   once can still crack unless the vents are opened too. The alternative is an earlier creak.
-- Should the inspector tell a cold thing from full air? It says "The air's too full" of a wet thing
-  that's hardly drying, even when the air is under half full and the thing is just too cold for it.
-  The alternative is a second message that blames the cold.
 
 ## Rules that must always hold
 1. Every gram that's brought in is in gear, air or puddles, or is recorded as vented outdoors.
@@ -22,6 +19,8 @@
 6. Walkers leave at the time that they named, with all of their own gear and nobody else's.
 7. The guest book is fair: five stars mean dry, sound gear and a dry floor, and doing better never
    earns me fewer.
+8. The inspector never blames full air while its own line reads under 70% full, and never blames
+   the cold at 70% or more.
 
 ## Other rules
 - The hut opens at 18:00. Walkers arrive by 22:00 and leave between 04:00 and 08:00, and the night

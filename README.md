@@ -60,6 +60,9 @@ The numbers are those of the rules in NOTES.md.
    300 g on the floor, and a crack means two at most. Drier gear, less strain or a drier floor
    never means fewer stars. Each night's page is kept as it was written, in order, and the week's
    stars are the sum of its pages', out of five for each entry.
+8. The inspector's outlook blames full air only if the air that it's given is at least 70% full, and
+   the cold only if it's less. That this agrees with the inspector's line about the air is only
+   tested.
 
 A log leaves the basket only when the stove is fed, which works whenever there's a log and room for
 it. Unburned logs are kept, and ten are added each day. During a night, a vent changes only when it's

@@ -1,7 +1,7 @@
 // The readings under the picture: the stove and vents, the walkers, and the chosen hook.
 import extra/term_ui as ui
 import extra/tui { Color, Run, Style }
-import ./air { degree }
+import ./air { Air, capacity, degree }
 import ./app
 import ./evening { Walker, clock, max_party }
 import ./gear { Dryness, Item, dryness_at }
@@ -103,7 +103,7 @@ fn inspector(night: Night, hook: Hook) {
   layer_line("inside", item.core_percent(), dryness_color(dryness_at(item.core_percent())))
   if item.kind.is_leather { layer_line("strain", item.strain_percent(), :red) }
 
-  prospect = outlook(item, next_loss(night.room, hook))
+  prospect = outlook(item, beside, next_loss(night.room, hook))
   ui.label(prospect.text, style: Style { color: prospect.color })
 }
 
@@ -119,12 +119,16 @@ table Outlook | text: Str                            | color: Color {
   dry         | "Dry through."                       | :green
   gathering   | "Water is settling on it."           | :magenta
   wet_inside  | "Dry outside. The inside is slow."   | :cyan
-  stalled     | "Hardly drying. The air's too full." | :magenta
+  full_air    | "Hardly drying. The air's too full." | :magenta
+  too_cold    | "Too cold to dry in this air."       | :magenta
   drying      | "Drying."                            | :cyan
 }
 
 // Less than this in a minute wouldn't dry a pair of socks overnight.
 const slow_milligrams = 100
+
+// Air that reads less than this has room, so it's warmth that a slow thing needs.
+const full_air_percent = 70
 
 // The water that a hook's gear will lose in the coming minute. This tries the minute on a copy of
 // the whole room, since the stove, the vents and the other bays all have a say.
@@ -134,11 +138,16 @@ fn next_loss(room: Room, hook: Hook) -> Int {
   water_on(room.hooks[hook]) - water_on(later.hooks[hook])
 }
 
-fn outlook(item: Item, lost: Int) -> Outlook {
+fn outlook(item: Item, beside: Air, lost: Int) -> Outlook {
+  // Air that has room is never blamed, and nor is the cold when the air is full.
+  claim if result is :full_air { 100 * beside.vapour >= 70 * capacity(beside.temperature) }
+  claim if result is :too_cold { 100 * beside.vapour < 70 * capacity(beside.temperature) }
+
   if item.is_cracked() { return :cracked }
   if item.is_rushed() { return :rushed }
   if item.dryness() is :dry { return :dry }
   if lost < 0 { return :gathering }
   if dryness_at(item.surface_percent()) is :dry { return :wet_inside }
-  if lost < slow_milligrams { :stalled } else { :drying }
+  if lost >= slow_milligrams { return :drying }
+  if beside.humidity_percent() >= full_air_percent { :full_air } else { :too_cold }
 }

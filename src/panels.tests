@@ -1,6 +1,6 @@
 // What's expected here is worked out from the room's milligrams, and not by the code that's drawn.
 import random
-import ./air { Air, Share, capacity }
+import ./air { Share }
 import ./evening { Evening, Weather }
 import ./gear { Kind }
 import ./plan { Bay, hook_count }
@@ -95,15 +95,24 @@ test "the inspector follows boots from sodden to cracked" {
 fn outlook_in(item: Item, beside: Air) -> Outlook {
   var later = copy item, later_air = beside
   later.pass_minute(edit later_air, item.temperature)
-  outlook(item, item.water() - later.water())
+  outlook(item, beside, item.water() - later.water())
 }
 
 test "the outlook says what the air is doing to a thing" {
   warm = Item.new(:wool_socks, 0, 800, 20 * degree)
   cold = Item.new(:wool_socks, 0, 800, 5 * degree)
   expect outlook_in(warm, Air.with_humidity(20 * degree, 500)) == :drying
-  expect outlook_in(warm, Air.with_humidity(20 * degree, 1000)) == :stalled
+  expect outlook_in(warm, Air.with_humidity(20 * degree, 1000)) == :full_air
   expect outlook_in(cold, Air.with_humidity(20 * degree, 800)) == :gathering
+}
+
+test "a thing that's hardly drying is too cold up to 69.9% full, in the same colour" {
+  socks = Item.new(:wool_socks, 0, 800, 19 * degree)
+  (below, from) = (Air.with_humidity(24 * degree, 699), Air.with_humidity(24 * degree, 701))
+  expect below.humidity_percent() == 69 and from.humidity_percent() == 70
+  expect outlook_in(socks, below).text == "Too cold to dry in this air."
+  expect outlook_in(socks, from).text == "Hardly drying. The air's too full."
+  expect outlook_in(socks, each(below, from)).color == :magenta
 }
 
 test "the outlook tells a dry outside from a dry thing" {
@@ -230,7 +239,7 @@ test "what the inspector says is happening to a thing is what the next minute do
       outlook_said = Outlook.all.first_where(each_one => each_one.text == said)
       match outlook_said else panic("the last line isn't an outlook") {
         :gathering => expect lost < 0
-        :stalled => expect 0 <= lost < 100
+        :full_air | :too_cold => expect 0 <= lost < 100
         :drying => expect lost >= 100
         :wet_inside => expect lost >= 0
         :cracked | :rushed | :dry => {}
