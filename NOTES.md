@@ -1,13 +1,7 @@
 # Notes
 
 ## Open questions
-- The spec's account of the water names gear, air, puddles and outdoors, but walkers can leave in
-  damp gear. That water counts as still being in gear, and the account shows it as "packed".
-- The spec doesn't say how long a game lasts, or whether it's saved. It's a week of seven nights,
-  and nothing is saved.
-- Should a creak always come in time for one move to save the leather? It comes once, at a quarter
-  of the way, and leather cools slowly. Over a full stove on a mild night, a thing that's moved at
-  once can still crack unless the vents are opened too. The alternative is an earlier creak.
+None.
 
 ## Rules that must always hold
 1. Every gram that's brought in is in gear, air or puddles, or is recorded as vented outdoors.
@@ -21,8 +15,11 @@
    earns me fewer.
 8. The inspector never blames full air while its own line reads under 70% full, and never blames
    the cold at 70% or more.
+9. A creak tells me to open the vents just when no rail reads under 30° and a vent isn't wide, and
+   its notice is never cut off.
 
 ## Other rules
+- A game is one week of seven nights, and nothing is saved.
 - The hut opens at 18:00. Walkers arrive by 22:00 and leave between 04:00 and 08:00, and the night
   ends when the last has gone.
 - The nights have 2, 3, 4, 4, 5, 5 and 6 walkers. The first is drizzly, and each other kind of
@@ -36,6 +33,7 @@
   each night with one for free, and relights when it's fed.
 - Each evening the room starts aired and mopped, with its vents shut and a fresh account. What's
   brought in counts the evening's own air, and any water that comes in through a vent.
+- Water that leaves in a walker's gear counts as still being in gear, and is shown as "packed".
 - What condenses in a bay drips into the puddle in its own column, which only the low bay's air
   dries.
 - Degrees and percents are shown without their fractions, so leather can strain at a reading of 30°.
@@ -44,5 +42,8 @@
   the fire goes out with logs left. It also waits for a dialog, or a terminal that's too small.
 - A minute's news takes one line. If it's too long it's told briefly, beginning with what stopped
   the clock, and whatever still doesn't fit is counted, as in "+2 more".
+- When a creak calls for the vents, "No hook is cool. Open the vents!" takes the place of "It's too
+  hot there!" Told briefly, the line ends with "Open the vents!", once, after any count. Room is
+  kept for it, so more of the news is counted if need be.
 - Quitting asks first while a week is under way. Ctrl-C doesn't ask.
 - Another week, after the last page, uses the next seed.
