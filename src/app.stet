@@ -1,10 +1,12 @@
 // The state of the interface, and what the keeper can do. This knows nothing about the screen.
 import ./cursor { Direction }
 import ./evening { clock }
-import ./gear { Item }
+import ./gear { Item, safe_for_leather }
 import ./guest_book
 import ./night { Event, Night, passes_a_quarter }
-import ./plan { Hook, hook_count }
+import ./plan { Bay, Hook, hook_count }
+import ./room { Room }
+import ./vents { Vent }
 import ./week { Week }
 
 // How long each of the night's minutes takes.
@@ -135,6 +137,13 @@ fn needs_keeper(night: Night, event: Event) -> Bool {
   }
 }
 
+// No rail is cool enough to move leather to, and the vents could let out more heat. The hearth has
+// no rail.
+fn needs_vents(room: Room) -> Bool {
+  Bay.all.all(bay => bay is :hearth or room.warmth_at(bay) >= safe_for_leather)
+    and Vent.all.any(vent => room.vents.opening(vent) != :wide)
+}
+
 pub fn title_of(night: Night, item: Item) -> Text {
   "{night.owner_of(item).name}'s {item.kind.title}"
 }
@@ -145,10 +154,12 @@ fn news(night: Night, events: [Event]) -> Text {
   if in_full.char_count() <= news_width { return in_full }
 
   mentions = events.map(event => mention(night, event))
-  var line = mentions.join(" "), untold = 0
+  has_creak = events.any(event => event is :creaked(_))
+  advice = if has_creak and needs_vents(night.room) { " Open the vents!" } else { "" }
+  var line = mentions.join(" ") + advice, untold = 0
   while line.char_count() > news_width {
     untold += 1
-    line = "{mentions[..mentions.size - untold].join(" ")} +{untold} more"
+    line = "{mentions[..mentions.size - untold].join(" ")} +{untold} more{advice}"
   }
 
   line
@@ -159,6 +170,8 @@ fn describe(night: Night, event: Event) -> Text {
     :arrived(walker) => "{walker.name} comes in dripping, and will leave at {clock(walker.leaves)}."
     :left(departure) =>
       "{departure.walker.name} sets off: {guest_book.star_row(guest_book.entry(departure).stars)}"
+    :creaked(item) if needs_vents(night.room) =>
+      "A creak from {title_of(night, item)}. No hook is cool. Open the vents!"
     :creaked(item) => "A creak from {title_of(night, item)}. It's too hot there!"
     :cracked(item) => "Crack! That was {title_of(night, item)}."
     :fire_went_out => "The fire has gone out."

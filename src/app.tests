@@ -1,8 +1,6 @@
 import random
-import ./evening { Evening, Walker }
+import ./evening { Evening, Walker, Weather, max_party }
 import ./gear { Kind }
-import ./plan { Bay }
-import ./room { Room }
 
 fn App.at_night(seed: Int) -> App {
   var state = App(seed)
@@ -174,4 +172,91 @@ test "however much happens in a minute, the notice fits, and tells or counts it 
   expect if untold == 0 { not text.contains("more") } else { text.ends_with(" +{untold} more") }
   expect creaks.all(subject => text.contains(subject))
   expect subjects.size - untold >= min(subjects.size, 3)
+}
+
+// What the coolest hook's rail reads.
+fn coolest_rail(room: Room) -> Int {
+  List.filled_by(hook_count, hook => room.warmth_at(Bay.all[hook / 2]) / 1000).sorted()[0]
+}
+
+// A full party's night, with the vents shut, in the first minute that no rail reads under
+// `degrees`.
+fn night_warmed_to(degrees: Int) -> Night {
+  walkers = ["Jon", "Fay", "Ada", "Ben", "Cai", "Dov"].map(name => Walker {
+    name,
+    arrives: 0,
+    leaves: 800,
+    gear: [],
+    wetness: 0,
+  })
+
+  hot_night(walkers, night => coolest_rail(night.room) == degrees).week.tonight
+}
+
+fn boots_of(owner: Size) -> Item { Item.new(:leather_boots, owner, 850, 40_000) }
+
+test "a brief line asks for the vents once, if no rail is under 30° and a vent isn't wide" {
+  (degrees, roof_turns, window_turns) = (each(29, 30), each(0..=2), each(0..=2))
+  var night = night_warmed_to(degrees)
+  for _ in 0..roof_turns { night.turn_vent(:roof) }
+  for _ in 0..window_turns { night.turn_vent(:window) }
+  line = news(night, [:creaked(boots_of(0)), :creaked(boots_of(1))])
+  if degrees == 29 or (roof_turns, window_turns) == (2, 2) {
+    expect line == "Jon's boots creaked! Fay's boots creaked!"
+  } else {
+    expect line == "Jon's boots creaked! Fay's boots creaked! Open the vents!"
+  }
+}
+
+test "the call for the vents comes after the count, and more is counted to make room for it" {
+  creaks = List.filled_by(4, owner => Event.creaked(boots_of(owner)))
+  expect news(night_warmed_to(29), creaks)
+    == "Jon's boots creaked! Fay's boots creaked! Ada's boots creaked! +1 more"
+  expect news(night_warmed_to(30), creaks)
+    == "Jon's boots creaked! Fay's boots creaked! +2 more Open the vents!"
+  expect news(night_warmed_to(30), creaks[..3])
+    == "Jon's boots creaked! Fay's boots creaked! +1 more Open the vents!"
+}
+
+test "there's room to call for the vents, even if every hook creaks as the fire goes out" {
+  creaks = List.filled_by(hook_count, hook => Event.creaked(boots_of(hook % max_party)))
+  expect news(night_warmed_to(30), [Event.fire_went_out] + creaks)
+    == "The fire is out. Jon's boots creaked! +17 more Open the vents!"
+}
+
+test "only a creak calls for the vents" {
+  night = night_warmed_to(30)
+  cracks = List.filled_by(3, owner => Event.cracked(boots_of(owner)))
+  expect news(night, cracks[..1]) == "Crack! That was Jon's leather boots."
+  expect news(night, cracks) == "Jon's boots cracked! Fay's boots cracked! Ada's boots cracked!"
+}
+
+test "however a night is kept, a notice fits, and asks for the vents just when a creak needs them" (
+  seed: u32,
+  weather: Weather,
+) {
+  var rng = random.new(seed), state = App.at_night(seed)
+  state.week.tonight = Night(Evening(edit rng, weather, max_party), 20)
+  turning = each(0.002, 0.05)
+  while state.stage is :night {
+    state.feed_stove()  // Even if it's refused, this replaces the last minute's notice.
+    if rng.chance(0.1) {
+      state.week.tonight.swap(rng.below(hook_count), rng.below(hook_count))
+    }
+
+    if rng.chance(turning) { state.week.tonight.turn_vent(Vent.all[rng.below(2)]) }
+
+    creaks = creaks_next(state.night().room)
+    state.pass_minute()
+    (room, text) = (state.night().room, state.notice.text)
+    expect text.char_count() <= 80
+    if creaks
+        and coolest_rail(room) >= 30
+        and (room.vents.roof, room.vents.window) != (:wide, :wide) {
+      expect text.ends_with(" Open the vents!") and text.count("vents") == 1
+      expect not text.contains("too hot there")
+    } else {
+      expect not text.contains("vents")
+    }
+  }
 }

@@ -124,6 +124,44 @@ test "the clock stops when leather creaks" {
   expect game.run_until_stopped().contains("leather boots. It's too hot there!")
 }
 
+// The degrees on each rail of the picture.
+fn rail_readings(screen: Str) -> List<Int> {
+  rails = screen.lines().filter(row => row.contains("━")).join(" ")
+  readings = rails.words().filter_map(word => word.cut_text("°").0.to_int())
+  expect readings.size == 9
+  readings
+}
+
+test "a creak asks only for a move while a rail is cool" {
+  var game = Game(seed: 3)
+  _ = game.press("ff")
+  game.run_to(19, 0)
+  screen = game.run_until_stopped()
+  expect rail_readings(screen).min() == 27
+  expect screen.lines()[22].trim() == "19:32  A creak from Fay's leather boots. It's too hot there!"
+}
+
+test "a creak asks for the vents when no rail is cool, and they and a move save the boots" {
+  var game = Game(seed: 3)
+  (by_window, over_stove) = (left_hook(:window_low), left_hook(:over_stove))
+  _ = game.press("ff")
+  game.run_to(18, 20)
+  game.swap(left_hook(:right_low), by_window)
+  game.run_to(19, 0)
+  _ = game.press("f")
+  game.swap(1, over_stove)
+  screen = game.run_until_stopped()
+  expect rail_readings(screen).min() == 30
+  expect screen.lines()[22].trim()
+    == "19:41  A creak from Jon's leather boots. No hook is cool. Open the vents!"
+
+  game.swap(over_stove, by_window + 1)
+  _ = game.press("rrww")
+  game.run_to(21, 30)
+  expect game.inspect(by_window + 1).contains("Jon's leather boots")
+  expect game.state.night().room.hooks[by_window + 1]?.strain_percent() == 45
+}
+
 test "when two things creak in one minute, both are named" {
   ada = Walker { name: "Ada", arrives: 0, leaves: 700, gear: [:leather_boots], wetness: 850 }
   var game =
