@@ -8,6 +8,9 @@ Warm air takes up water until it's full, and gives it back at the window, the st
 gear that's cold. Vents let out heat along with water. Thick things dry outside first, and leather
 cracks if it gets too hot while it's wet inside. A line on the screen accounts for every gram.
 
+Leather creaks once, a quarter of the way to a crack. A creak is a warning, and no promise that one
+move saves the leather. It cools slowly, so in a hot room it needs the vents as well.
+
 ## Playing
 It needs a UTF-8 terminal of at least 80 by 24, and looks best in colour.
 

@@ -84,7 +84,10 @@ const help = """
 
   Thick things dry outside first, and only warmth and time reach the inside.
   Leather is brown. Over 30° it strains (!) while it's wet inside, and in
-  the end it cracks (╳). Logs that you don't burn are kept for tomorrow.
+  the end it cracks (╳). Leather cools slowly, so a creak in a hot room
+  needs the vents as well as a move.
+
+  Logs that you don't burn are kept for tomorrow.
 
   A walker takes off one star for each damp thing, two if it's over 40, and
   three for a crack. Puddles of 300 g or more cost another.

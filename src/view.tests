@@ -303,6 +303,7 @@ test "the help fits on the screen" {
   var game = Game()
   screen = game.press("?")
   expect help.lines().all(line => screen.contains(line)) and screen.contains("Esc close")
+  expect screen.contains("Leather cools slowly") and screen.contains("the vents as well as a move")
 }
 
 test "q asks first, once there's something to lose" {
