@@ -66,6 +66,10 @@ The numbers are those of the rules in NOTES.md.
 8. The inspector's outlook blames full air only if the air that it's given is at least 70% full, and
    the cold only if it's less. That this agrees with the inspector's line about the air is only
    tested.
+9. A minute's news is at most 73 characters, which is what the line has left after the time. If it
+   has a creak, no hook's rail is under 30° and a vent isn't wide, it says "Open the vents!",
+   whatever else happened. Otherwise it never ends with those words. That the screen's notice is
+   this news, for that minute's events and room, is only tested.
 
 A log leaves the basket only when the stove is fed, which works whenever there's a log and room for
 it. Unburned logs are kept, and ten are added each day. During a night, a vent changes only when it's
@@ -93,7 +97,7 @@ quarter of the way to cracking, and when the fire goes out with a log left.
   terminal, and that quitting asks first.
 - The balance: a scripted keeper who's careful earns at least 85% of the stars over four sample
   weeks, and fewer if it neglects the racks, the stove or the vents.
-- The remarks in the guest book, the week's verdict, the notices and the keys.
+- The remarks in the guest book, the week's verdict, the rest of the notices, and the keys.
 - The screens. The readings in the inspector, in the walkers' lines, on the rails and on the pages,
   and the puddles that are drawn, are compared with the game's own numbers, and the inspector's
   outlook with what the next minute does. Most colours aren't tested.

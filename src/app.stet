@@ -4,7 +4,7 @@ import ./evening { clock }
 import ./gear { Item, safe_for_leather }
 import ./guest_book
 import ./night { Event, Night, passes_a_quarter }
-import ./plan { Bay, Hook, hook_count }
+import ./plan { Bay, Hook, bay_of, hook_count }
 import ./room { Room }
 import ./vents { Vent }
 import ./week { Week }
@@ -140,6 +140,10 @@ fn needs_keeper(night: Night, event: Event) -> Bool {
 // No rail is cool enough to move leather to, and the vents could let out more heat. The hearth has
 // no rail.
 fn needs_vents(room: Room) -> Bool {
+  claim result
+    == ((room.vents.roof != :wide or room.vents.window != :wide)
+      and every hook in 0..hook_count { room.warmth_at(bay_of(hook)) / 1000 >= 30 })
+
   Bay.all.all(bay => bay is :hearth or room.warmth_at(bay) >= safe_for_leather)
     and Vent.all.any(vent => room.vents.opening(vent) != :wide)
 }
@@ -150,6 +154,13 @@ pub fn title_of(night: Night, item: Item) -> Text {
 
 // One line for a minute's events: in full if there's room, or else briefly for as many as fit.
 fn news(night: Night, events: [Event]) -> Text {
+  claim result.char_count() <= 73
+
+  // No other news crowds out the call for the vents, and it's never added without need.
+  spec is_called_for = events.any(event => event is :creaked(_)) and needs_vents(night.room)
+  claim if is_called_for { result.contains("Open the vents!") }
+  claim if result.ends_with("Open the vents!") { is_called_for }
+
   in_full = events.map(event => describe(night, event)).join(" ")
   if in_full.char_count() <= news_width { return in_full }
 
@@ -158,6 +169,12 @@ fn news(night: Night, events: [Event]) -> Text {
   advice = if has_creak and needs_vents(night.room) { " Open the vents!" } else { "" }
   var line = mentions.join(" ") + advice, untold = 0
   while line.char_count() > news_width {
+    invariant if advice.is_empty() {
+      not line.ends_with("vents!")
+    } else {
+      line.ends_with("Open the vents!")
+    }
+
     untold += 1
     line = "{mentions[..mentions.size - untold].join(" ")} +{untold} more{advice}"
   }
@@ -166,6 +183,10 @@ fn news(night: Night, events: [Event]) -> Text {
 }
 
 fn describe(night: Night, event: Event) -> Text {
+  // These, and the claims of `mention`, settle how a joined line of news ends.
+  claim result.ends_with("vents!") == (event is :creaked(_) and needs_vents(night.room))
+  claim result.size >= "vents!".size
+
   match event {
     :arrived(walker) => "{walker.name} comes in dripping, and will leave at {clock(walker.leaves)}."
     :left(departure) =>
@@ -179,6 +200,9 @@ fn describe(night: Night, event: Event) -> Text {
 }
 
 fn mention(night: Night, event: Event) -> Text {
+  claim not result.ends_with("vents!")
+  claim result.size >= "vents!".size
+
   match event {
     :arrived(walker) => "{walker.name} is in."
     :left(departure) => "{departure.walker.name} sets off."
