@@ -17,13 +17,21 @@ None.
    the cold at 70% or more.
 9. A creak tells me to open the vents just when no rail reads under 30° and a vent isn't wide, and
    its notice is never cut off.
+10. A gale blows water in only while it's wet and on an open vent: 1 g a minute if that's ajar, and
+    6 g if it's wide. Every gram is in the account.
+11. That water lands only on the outside of the things on that vent's two hooks, or in their puddle.
+12. The gale keeps to its forecast, and the clock stops each time that it changes.
 
 ## Other rules
 - A game is one week of seven nights, and nothing is saved.
 - The hut opens at 18:00. Walkers arrive by 22:00 and leave between 04:00 and 08:00, and the night
   ends when the last has gone.
 - The nights have 2, 3, 4, 4, 5, 5 and 6 walkers. The first is drizzly, and each other kind of
-  weather comes once. Weather doesn't change during a night.
+  weather comes once. The night air is as warm and as moist all night, gale or no gale.
+- Every night but the first has one gale. It begins on an hour or half hour from 21:00 to 00:00,
+  blows on one vent for two hours, then on the other for two, and drops. The seed chooses its start
+  and its first vent, and the evening page forecasts it. It's dry in hard frost and dry wind, and
+  otherwise wet.
 - The first walker of a night brings leather boots. In a party of four or more, the last comes in
   from 21:00 and leaves from 07:30.
 - Walkers hang their own gear in the bays nearest the door that have a free hook, left hook first,
@@ -32,18 +40,32 @@ None.
 - Ten logs come each day, and unburned ones in the basket are kept. The stove holds three, starts
   each night with one for free, and relights when it's fed.
 - Each evening the room starts aired and mopped, with its vents shut and a fresh account. What's
-  brought in counts the evening's own air, and any water that comes in through a vent.
+  brought in counts the evening's own air, and any water that comes in through a vent, a gale's too.
 - Water that leaves in a walker's gear counts as still being in gear, and is shown as "packed".
 - What condenses in a bay drips into the puddle in its own column, which only the low bay's air
   dries.
 - Degrees and percents are shown without their fractions, so leather can strain at a reading of 30°.
-- With both vents open, each moves half as much air again.
-- The clock stops when a walker arrives, when leather is a quarter of the way to cracking, and when
-  the fire goes out with logs left. It also waits for a dialog, or a terminal that's too small.
+- With both vents open, each moves half as much air again. The vent that a gale is on moves twice
+  what it otherwise would.
+- A gale's water lands before anything else in the minute, half on each hook under the roof vent, or
+  on each low one by the window. A thing takes its half until its outside is sodden. The rest, and
+  an empty hook's half, joins that column's puddle.
+- The controls, the picture and the inspector show the gale of the coming minute. So a gale from
+  22:00 is on the screen at 22:00, and first acts in the minute to 22:01.
+- The inspector says "The gale is blowing water onto it." even of a thing that's sodden or dry. Only
+  a crack or straining leather outranks that.
+- A walker blames the gale for a thing that's uncracked but not dry, if it has taken 10 g or more
+  from the gale. What ran off it doesn't count, and the gale's water isn't dew.
+- The clock stops when a walker arrives, when leather is a quarter of the way to cracking, when the
+  fire goes out with logs left, and when a gale begins, turns or drops. It also waits for a dialog,
+  or a terminal that's too small.
 - A minute's news takes one line. If it's too long it's told briefly, beginning with what stopped
   the clock, and whatever still doesn't fit is counted, as in "+2 more".
+- A gale's notice comes first in its minute's news, in the same words in full or briefly, even if a
+  creak then has to be counted. Like an arrival, it isn't shown in red.
 - When a creak calls for the vents, "No hook is cool. Open the vents!" takes the place of "It's too
   hot there!" Told briefly, the line ends with "Open the vents!", once, after any count. Room is
   kept for it, so more of the news is counted if need be.
+- The help has a second page, about gales. Space turns from either page to the other.
 - Quitting asks first while a week is under way. Ctrl-C doesn't ask.
 - Another week, after the last page, uses the next seed.
