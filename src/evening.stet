@@ -1,6 +1,7 @@
-// What an evening brings: its weather, and the walkers with their gear and their plans.
+// What an evening brings: its weather, its gale, and the walkers with their gear and their plans.
 import random
 import ./air { Air, Share, degree }
+import ./gale { Gale }
 import ./gear { Kind, Shape }
 
 // Minutes since the hut opened, at 18:00.
@@ -25,13 +26,16 @@ pub table Weather | title: Str   | celsius: Int | humidity: Share | soaking: Sha
 
 pub fn Weather.air(self) -> Air { Air.with_humidity(@celsius * degree, @humidity) }
 
+pub fn Weather.has_wet_gales(self) -> Bool { self is not :frost | :breeze }
+
 pub data Walker { name: Text, arrives: Minute, leaves: Minute, gear: List<Kind>, wetness: Share }
   where arrives < leaves and gear.size <= 3
 
 // The racks have three hooks for each of six walkers.
 pub const max_party = 6
 
-pub data Evening { weather: Weather, walkers: List<Walker> } where walkers.size <= max_party
+pub data Evening { weather: Weather, walkers: List<Walker>, gale: Gale? = none }
+  where walkers.size <= max_party
 
 // No two begin with the same letter, and each fits under a hook.
 const names: List<Text> = [

@@ -2,7 +2,8 @@
 import extra/term_ui as ui
 import extra/tui { Run, Style }
 import ./account { Account }
-import ./evening { clock }
+import ./evening { Weather, clock }
+import ./gale { Gale }
 import ./guest_book { Entry, star_row }
 import ./week { Week }
 
@@ -38,6 +39,10 @@ pub fn evening_page(keeping: Week) {
         style: Style { bold: true },
       )
       ui.text(weather.advice)
+      if night.evening.gale is some(coming) {
+        ui.label(forecast(coming, weather), style: Style { bold: true })
+      }
+
       blank_line()
       ui.label("Walker  Arrives  Leaves  Brings", style: faint)
       for walker in night.evening.walkers {
@@ -62,6 +67,12 @@ pub fn evening_page(keeping: Week) {
       }
     },
   )
+}
+
+fn forecast(coming: Gale, weather: Weather) -> Text {
+  first = "{coming.first.title} {clock(coming.begins)} to {clock(coming.turns())}"
+  second = "{coming.first.other().title} {clock(coming.turns())} to {clock(coming.drops())}"
+  "{if weather.has_wet_gales() { "Wet" } else { "Dry" }} gale: {first}, {second}."
 }
 
 pub fn guest_book_page(keeping: Week) {

@@ -1,4 +1,6 @@
 import ./app
+import ./evening { Evening, at_time }
+import ./night { Night }
 
 // The rows that have any words, without the panel's border, and with single spaces.
 fn rows_of(keeping: Week, stage: app.Stage) -> List<Text> {
@@ -97,4 +99,31 @@ test "the forecast names the nights after this one" {
 
   expect rows_of(keeping, :evening)
     .has("To come: {keeping.evenings[5].weather.title}, {keeping.evenings[6].weather.title}.")
+}
+
+fn forecasts_on(keeping: Week) -> List<Text> {
+  rows_of(keeping, :evening).filter(row => row.contains("gale"))
+}
+
+fn forecasts_for(weather: Weather, coming: Gale) -> List<Text> {
+  var keeping = Week(1)
+  keeping.tonight = Night(Evening { ..keeping.evenings[6], weather, gale: coming }, 10)
+  forecasts_on(keeping)
+}
+
+test "the first night has no forecast of a gale" { expect forecasts_on(Week(3)).is_empty() }
+
+test "the forecast gives the gale's vents and times" {
+  expect forecasts_for(:sleet, Gale { begins: at_time(22, 30), first: :roof })
+    == ["Wet gale: roof vent 22:30 to 00:30, window 00:30 to 02:30."]
+  expect forecasts_for(:frost, Gale { begins: at_time(0), first: :window })
+    == ["Dry gale: window 00:00 to 02:00, roof vent 02:00 to 04:00."]
+}
+
+test "a gale is dry in hard frost and dry wind, and otherwise wet" {
+  weather = each(Weather.all)
+  said = forecasts_for(weather, Gale { begins: at_time(21), first: :roof })[0]
+  expect said.starts_with(
+    if weather.title is "hard frost" | "dry wind" { "Dry gale:" } else { "Wet gale:" }
+  )
 }

@@ -2,9 +2,14 @@
 import ./air { Share }
 import ./plan { Bay }
 
-pub table Vent | bay: Bay {
-  roof         | :right_high
-  window       | :window_low
+pub table Vent | title: Str  | bay: Bay {
+  roof         | "roof vent" | :right_high
+  window       | "window"    | :window_low
+}
+
+pub table Vent.other(self) -> Vent {
+  :roof   => :window
+  :window => :roof
 }
 
 // `exchange` is the share of the bay's air that's replaced in a minute.

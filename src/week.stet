@@ -1,6 +1,7 @@
 // A week as the hut's keeper: seven nights that share one woodpile and one guest book.
 import random
 import ./evening { Evening, Weather }
+import ./gale { Gale }
 import ./guest_book { Entry, max_stars }
 import ./night { Night }
 
@@ -21,7 +22,7 @@ pub type Week {
     (old @earlier_pages).is_prefix_of(@earlier_pages) and @evenings == old @evenings
   }
 
-// Every kind of weather comes once, beginning with drizzle.
+// Every kind of weather comes once, beginning with drizzle. Every night but the first has a gale.
 pub fn Week.new(seed: Int) -> Week {
   var rng = random.new(seed), later = Weather.all.filter(weather => weather != :drizzle)
   rng.shuffle(edit later)
@@ -30,6 +31,9 @@ pub fn Week.new(seed: Int) -> Week {
   for at, weather in [Weather.drizzle] + later {
     evenings.push(Evening(edit rng, weather, party_sizes[at]))
   }
+
+  // The gales are drawn last, so that a seed has the weather and walkers that it had without them.
+  for at in 1..evenings.size { evenings[at].gale = Gale(edit rng) }
 
   Week { seed, evenings, tonight: Night(evenings[0], daily_logs) }
 }

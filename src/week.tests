@@ -143,3 +143,32 @@ test "each verdict begins at its own percent" {
   )
   expect Score { stars: each(lowest, highest), possible: 100 }.verdict().contains(words)
 }
+
+test "every night but the first has a gale, which drops before anyone has left" (seed: Int) {
+  evenings = Week(seed).evenings
+  expect evenings[0].gale is none
+  for planned in evenings[1..] {
+    expect planned.gale is some(coming)
+      and planned.walkers.all(walker => coming.drops() <= walker.leaves)
+  }
+}
+
+// These were taken from the game before it had gales. The last night depends on every earlier draw.
+test "a seed keeps its weather, walkers, times and gear" {
+  evenings = Week(3).evenings
+  expect evenings.map(planned => planned.weather)
+    == [:drizzle, :snow, :breeze, :sleet, :rain, :frost, :fog]
+  expect (evenings[0].walkers + evenings[6].walkers).map(
+    walker => "{walker.name} {walker.arrives} {walker.leaves} {walker.wetness} {walker.gear}"
+  )
+    == [
+      "Jon 0 750 751 [wool_socks, leather_boots, rain_coat]",
+      "Fay 20 750 653 [wool_socks, leather_boots, rain_coat]",
+      "Hal 0 690 847 [wool_socks, leather_boots, leather_coat]",
+      "Wyn 30 660 844 [wool_socks, canvas_boots, leather_coat]",
+      "Ned 50 600 844 [thin_socks, canvas_boots, leather_coat]",
+      "Jon 80 690 804 [wool_socks, leather_boots, rain_coat]",
+      "Cai 120 660 883 [wool_socks, leather_boots, rain_coat]",
+      "Kit 210 840 871 [wool_socks, leather_boots, leather_coat]",
+    ]
+}
