@@ -3,6 +3,7 @@ import random
 import ./air { Air, Share, degree }
 import ./gale { Gale }
 import ./gear { Kind, Shape }
+import ./vents { Gust }
 
 // Minutes since the hut opened, at 18:00.
 pub type Minute = Size
@@ -36,6 +37,12 @@ pub const max_party = 6
 
 pub data Evening { weather: Weather, walkers: List<Walker>, gale: Gale? = none }
   where walkers.size <= max_party
+
+// What the gale does in the minute that begins at `time`.
+pub fn Evening.gust_at(self, time: Minute) -> Gust? {
+  tonight = try @gale
+  Gust { vent: try tonight.vent_at(time), is_wet: @weather.has_wet_gales() }
+}
 
 // No two begin with the same letter, and each fits under a hook.
 const names: List<Text> = [

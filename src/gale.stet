@@ -16,6 +16,12 @@ pub fn Gale.new(edit rng: random.Rng) -> Gale {
 pub fn Gale.turns(self) -> Minute { @begins + minutes_on_each_vent }
 pub fn Gale.drops(self) -> Minute { @turns() + minutes_on_each_vent }
 
+// The vent that it's on in the minute that begins at `time`.
+pub fn Gale.vent_at(self, time: Minute) -> Vent? {
+  if time < @begins or time >= @drops() { return none }
+  if time < @turns() { @first } else { @first.other() }
+}
+
 test "a gale can begin on either vent, at each half hour from 21:00 to 00:00" {
   var rng = random.new(1), seen = Set<(Text, Vent)>()
   for _ in 0..200 {

@@ -135,6 +135,7 @@ pub fn Night.pass_minute(edit self) -> List<Event> {
   before = @room
   @room.pass_minute()
   @time += 1
+  @room.set_gust(@evening.gust_at(@time))
   noises(before, @room) + use_door(edit @room, edit @departures, @evening.walkers, @time)
 }
 

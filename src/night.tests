@@ -1,5 +1,6 @@
 import random
 import ./evening { Weather, at_time, max_party }
+import ./gale { Gale }
 
 fn walker(name: Str, arrives: Minute, leaves: Minute) -> Walker {
   Walker { name, arrives, leaves, gear: [:wool_socks, :leather_boots, :rain_coat], wetness: 850 }
@@ -90,4 +91,28 @@ test "gear comes in as wet as its walker, and half way to their warmth" {
   gear = night_with([walker("Ada", 0, 3)]).room.gear_of(0)
   expect gear.map(item => (item.surface_percent(), item.core_percent(), item.temperature))
     == List.filled(3, (85, 85, 13_000))
+}
+
+test "a night is as it would be without its gale, until the minute after that begins" (
+  seed: u32,
+  weather: Weather,
+) {
+  var rng = random.new(seed)
+  evening = Evening(edit rng, weather, max_party)
+  gale = Gale(edit rng)
+  var calm = Night(evening, 10), stormy = Night(Evening { ..evening, gale }, 10)
+  for vent in Vent.all {
+    calm.turn_vent(vent)
+    stormy.turn_vent(vent)
+  }
+
+  while calm.time <= gale.begins {
+    var stilled = copy stormy.room
+    if calm.time == gale.begins { stilled.set_gust(none) }
+    expect stilled == calm.room
+    _ = calm.pass_minute()
+    _ = stormy.pass_minute()
+  }
+
+  expect stormy.room.air != calm.room.air and stormy.room.outdoors == calm.room.outdoors
 }

@@ -11,6 +11,7 @@ import ./plan { Hook, bay_of }
 import ./room { Room, water_on }
 import ./sprites
 import ./stove { firebox_logs, log_weight }
+import ./vents { Vent }
 
 const faint = Style { dim: true }
 const key_style = Style { color: :yellow, bold: true }
@@ -44,11 +45,18 @@ fn controls(night: Night) {
     [Run { text: "f", style: key_style }, plain(" feed stove ")] + fire + [
       plain(" {room.stove.logs.with_noun("log", "logs")} left".pad_end(17)),
       Run { text: "r", style: key_style },
-      plain(" roof vent {room.vents.roof}   "),
+      plain(" roof vent {room.vents.roof}"),
+      gale_mark(room, :roof),
+      plain("   "),
       Run { text: "w", style: key_style },
       plain(" window {room.vents.window}"),
+      gale_mark(room, :window),
     ]
   )
+}
+
+fn gale_mark(room: Room, vent: Vent) -> Run {
+  tinted(if room.gust?.vent == vent { " GALE" } else { "" }, :cyan)
 }
 
 table dryness_color(dryness: Dryness) -> Color {

@@ -1,7 +1,8 @@
 // What's expected here is worked out from the room's milligrams, and not by the code that's drawn.
 import random
 import ./air { Share }
-import ./evening { Evening, Weather }
+import ./evening { Evening, Weather, at_time }
+import ./gale { Gale }
 import ./gear { Kind }
 import ./plan { Bay, hook_count }
 import ./vents { Vent }
@@ -232,7 +233,7 @@ test "what the inspector says is happening to a thing is what the next minute do
   var night = Night(Evening(edit rng, weather, max_party), 20)
 
   // Nobody leaves before 04:00, so only the air takes water from a hook.
-  while night.time < evening.at_time(3, 59) {
+  while night.time < at_time(3, 59) {
     for hook in 0..hook_count {
       if night.room.hooks[hook] is none { continue }
       (said, lost) = said_and_lost(night, hook)
@@ -300,4 +301,21 @@ test "a log goes in just when the gauge has three empty cells, and only a dead f
   }
 
   expect night.room.stove.fuel == 0
+}
+
+test "GALE follows the opening of the vent that it's on, for just as long as it's there" {
+  gale = Gale { begins: at_time(22, 30), first: :roof }
+  var night = Night(Evening { weather: :sleet, walkers: [ada()], gale }, 70)
+  for _ in 0..2 { night.turn_vent(:roof) }
+  for (until, shown) in [
+    (at_time(22, 30), "r roof vent wide   w window shut"),
+    (at_time(0, 30), "r roof vent wide GALE   w window shut"),
+    (at_time(2, 30), "r roof vent wide   w window shut GALE"),
+    (at_time(3), "r roof vent wide   w window shut"),
+  ] {
+    while night.time < until {
+      expect frame_of(night).text().lines()[0].trim().ends_with(shown)
+      _ = night.pass_minute()
+    }
+  }
 }

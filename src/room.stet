@@ -3,7 +3,7 @@ import ./air { Air, Milligrams, Share, Temperature, capacity, degree, mix, towar
 import ./gear { Item, Kind, rushing }
 import ./plan { Bay, Hook, bay_at, bay_count, bay_of, columns, hook_count }
 import ./stove { Stove }
-import ./vents { Vent, Vents }
+import ./vents { Gust, Vent, Vents }
 
 // How far neighbouring bays move toward each other as they mix. Warm air rises, so heat passes
 // quickly from a warmer low bay to the one above it, and slowly back down.
@@ -22,6 +22,8 @@ const evening_humidity = 500
 
 pub type Room {
   pub readonly outdoors: Air,
+  // What the gale will do in the coming minute, if one is blowing.
+  pub readonly gust: Gust? = none,
   pub readonly stove: Stove,
   pub readonly vents: Vents = Vents {},
   pub readonly air: [Air; bay_count],
@@ -85,7 +87,8 @@ spec fn dried_from_outside(later: Item?, earlier: Item?) -> Bool {
 
 // The water that a vent carries out in a minute, which is negative if the night is the moister.
 spec fn draught(room: Room, vent: Vent) -> Int {
-  (room.air[Int(vent.bay)].vapour - room.outdoors.vapour) * room.vents.exchange(vent) / 1000
+  exchange = room.vents.exchange(vent, room.gust)
+  (room.air[Int(vent.bay)].vapour - room.outdoors.vapour) * exchange / 1000
 }
 
 pub spec fn water_in_gear(hooks: [Item?]) -> Int { hooks.sum(hook => water_on(hook)) }
@@ -148,6 +151,8 @@ pub fn Room.in_puddles(self) -> Int { @puddles.sum() }
 pub fn Room.feed_stove(edit self) { @stove.feed() }
 
 pub fn Room.turn_vent(edit self, vent: Vent) { @vents.turn(vent) }
+
+pub fn Room.set_gust(edit self, gust: Gust?) { @gust = gust }
 
 // Hangs a thing on the free hook that's nearest the door.
 pub fn Room.hang(edit self, item: Item) {
@@ -231,7 +236,7 @@ pub fn Room.pass_minute(edit self) {
   @stove.pass_minute(@outdoors.temperature)
   warm(edit @air, @stove.temperature, @outdoors.temperature)
   for vent in Vent.all {
-    let_out = ventilate(edit @air[Int(vent.bay)], @outdoors, @vents.exchange(vent))
+    let_out = ventilate(edit @air[Int(vent.bay)], @outdoors, @vents.exchange(vent, @gust))
     if let_out > 0 { @vented += let_out } else { @brought_in -= let_out }
   }
 

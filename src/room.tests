@@ -73,6 +73,17 @@ test "a vent that's opened to warm fog brings water in" {
   expect room.vented == 0 and room.brought_in > before
 }
 
+test "a gale on a wide vent carries out 32% of its bay's extra water, in place of 16%" {
+  var room = frosty_room()
+  vent = each(Vent.all)
+  for _ in 0..2 { room.turn_vent(vent) }
+  (gale_on, percent) = each((vent, 32), (vent.other(), 16))
+  room.set_gust(Gust { vent: gale_on, is_wet: false })
+  (extra, brought_in) = (room.air_in(vent.bay).vapour - room.outdoors.vapour, room.brought_in)
+  room.pass_minute()
+  expect room.vented == extra * percent / 100 and room.brought_in == brought_in
+}
+
 type Celsius = Int where -20 <= it <= 15
 type Owner = Int where 0 <= it < 3
 
@@ -82,6 +93,7 @@ type Chore =
   | take_down(Owner)
   | feed
   | turn(Vent)
+  | blow(Gust?)
   | wait(u8)
 
 // Both are proved as well. This looks for a guard that fails, which the proofs leave open.
@@ -100,6 +112,7 @@ test "whatever is done, the account balances and no air is overfull" (
       :take_down(owner) => _ = room.take_down(owner)
       :feed => room.feed_stove() catch _ {}
       :turn(vent) => room.turn_vent(vent)
+      :blow(gust) => room.set_gust(gust)
       :wait(minutes) => for _ in 0..Int(minutes) { room.pass_minute() }
     }
 

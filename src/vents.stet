@@ -25,6 +25,9 @@ table Opening.next(self) -> Opening {
   :wide => :shut
 }
 
+// What a gale is doing in one minute.
+pub data Gust { vent: Vent, is_wet: Bool }
+
 pub data Vents { roof: Opening = :shut, window: Opening = :shut }
 
 pub fn Vents.opening(self, vent: Vent) -> Opening {
@@ -44,13 +47,15 @@ pub fn Vents.turn(edit self, vent: Vent) {
 
 pub fn Vents.has_through_draught(self) -> Bool { @roof != :shut and @window != :shut }
 
-pub fn Vents.exchange(self, vent: Vent) -> Share {
+pub fn Vents.exchange(self, vent: Vent, gust: Gust?) -> Share {
   claim (result == 0) == if vent is :roof { @roof == :shut } else { @window == :shut }
   claim result
     == @opening(vent).exchange * (if @roof == :shut or @window == :shut { 2 } else { 3 }) / 2
+      * if gust?.vent == vent { 2 } else { 1 }
 
   alone = @opening(vent).exchange
-  if @has_through_draught() { alone * 3 / 2 } else { alone }
+  in_calm = if @has_through_draught() { alone * 3 / 2 } else { alone }
+  if gust?.vent == vent { 2 * in_calm } else { in_calm }
 }
 
 test "a vent goes from shut to ajar to wide, and shuts again" {
@@ -62,6 +67,17 @@ test "a vent goes from shut to ajar to wide, and shuts again" {
 }
 
 test "a vent draws harder when the other is open too" {
-  expect Vents { roof: :ajar }.exchange(:roof) == 25
-  expect Vents { roof: :ajar, window: :ajar }.exchange(:roof) == 37
+  expect Vents { roof: :ajar }.exchange(:roof, none) == 25
+  expect Vents { roof: :ajar, window: :ajar }.exchange(:roof, none) == 37
+}
+
+test "a gale doubles the air that its vent moves, through draught included" {
+  (vents, by_roof, by_window) = each(
+    (Vents { roof: :wide }, 320, 0),
+    (Vents { roof: :wide, window: :wide }, 480, 240),
+    (Vents { roof: :ajar, window: :ajar }, 74, 37),
+    (Vents { window: :wide }, 0, 160),
+  )
+  gust = Gust { vent: :roof, is_wet: each(false, true) }
+  expect vents.exchange(:roof, gust) == by_roof and vents.exchange(:window, gust) == by_window
 }
