@@ -131,7 +131,7 @@ fn App.announce(edit self, text: Str, is_warning: Bool) {
 // The clock stops for whatever the keeper can still do something about.
 fn needs_keeper(night: Night, event: Event) -> Bool {
   match event {
-    :arrived(_) | :creaked(_) => true
+    :arrived(_) | :creaked(_) | :gale_moved(_) => true
     :fire_went_out => night.room.stove.logs > 0
     :left(_) | :cracked(_) => false
   }
@@ -196,6 +196,7 @@ fn describe(night: Night, event: Event) -> Text {
     :creaked(item) => "A creak from {title_of(night, item)}. It's too hot there!"
     :cracked(item) => "Crack! That was {title_of(night, item)}."
     :fire_went_out => "The fire has gone out."
+    :gale_moved(vent) => gale_notice(vent)
   }
 }
 
@@ -209,5 +210,12 @@ fn mention(night: Night, event: Event) -> Text {
     :creaked(item) => "{night.owner_of(item).name}'s {item.kind.shape} creaked!"
     :cracked(item) => "{night.owner_of(item).name}'s {item.kind.shape} cracked!"
     :fire_went_out => "The fire is out."
+    :gale_moved(vent) => gale_notice(vent)
   }
+}
+
+table gale_notice(vent: Vent?) -> Str {
+  some(:roof)   => "The gale is on the roof vent."
+  some(:window) => "The gale is on the window."
+  none          => "The gale has dropped."
 }

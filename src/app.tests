@@ -1,5 +1,6 @@
 import random
-import ./evening { Evening, Walker, Weather, max_party }
+import ./evening { Evening, Walker, Weather, at_time, max_party }
+import ./gale { Gale }
 import ./gear { Kind }
 
 fn App.at_night(seed: Int) -> App {
@@ -37,10 +38,11 @@ fn creaks_next(before: Room) -> Bool {
   })
 }
 
-test "the clock stops for an arrival, a creak or a fire to relight, and for nothing else" (
+test "the clock stops for an arrival, a creak, a fire to relight or the gale, and for nothing else" (
   seed: u32,
 ) {
   var rng = random.new(seed), state = App.at_night(seed)
+  state.week.tonight = Night(state.week.evenings[each(0, 6)], 10)
   feeding = each(0.005, 0.2)
   while state.stage is :night {
     if rng.chance(feeding) { state.feed_stove() }
@@ -54,8 +56,10 @@ test "the clock stops for an arrival, a creak or a fire to relight, and for noth
     night = state.night()
     is_arrival = night.evening.walkers.any(walker => walker.arrives == night.time)
     is_dead = before.stove.fuel > 0 and night.room.stove.fuel == 0
+    is_gale_due = night.evening.gale is some(gale) and night.time - gale.begins is 0 | 120 | 240
+    expect state.notice.text.starts_with("{clock(night.time)}  The gale ") == is_gale_due
     expect state.is_paused
-      == (is_arrival or creaks_next(before) or (is_dead and before.stove.logs > 0))
+      == (is_arrival or is_gale_due or creaks_next(before) or (is_dead and before.stove.logs > 0))
     expect (state.stage is :guest_book)
       == night.evening.walkers.all(walker => walker.leaves <= night.time)
   }
@@ -236,7 +240,8 @@ test "however a night is kept, a notice fits, and asks for the vents just when a
   weather: Weather,
 ) {
   var rng = random.new(seed), state = App.at_night(seed)
-  state.week.tonight = Night(Evening(edit rng, weather, max_party), 20)
+  evening = Evening(edit rng, weather, max_party)
+  state.week.tonight = Night(Evening { ..evening, gale: each(none, some(Gale(edit rng))) }, 20)
   turning = each(0.002, 0.05)
   while state.stage is :night {
     state.feed_stove()  // Even if it's refused, this replaces the last minute's notice.
@@ -259,4 +264,69 @@ test "however a night is kept, a notice fits, and asks for the vents just when a
       expect not text.contains("vents")
     }
   }
+}
+
+test "the gale's notice is first and whole, and a creak still calls for the vents" {
+  (gale, creak) = (Event.gale_moved(:roof), Event.creaked(boots_of(0)))
+  expect news(night_warmed_to(29), [gale, creak])
+    == "The gale is on the roof vent. Jon's boots creaked!"
+  expect news(night_warmed_to(30), [gale, creak])
+    == "The gale is on the roof vent. Jon's boots creaked! Open the vents!"
+  expect news(night_warmed_to(30), [gale, creak, Event.creaked(boots_of(1))])
+    == "The gale is on the roof vent. +2 more Open the vents!"
+}
+
+// With no logs, the fire is out long before the gale.
+fn App.in_gale(gale: Gale, walkers: List<Walker>) -> App {
+  var state = App.at_night(1)
+  state.week.tonight = Night(Evening { weather: :sleet, walkers, gale }, 0)
+  state
+}
+
+// Runs the night to its end, and returns the notice at each stop of the clock.
+fn App.stops(edit self) -> List<Text> {
+  var notices = List<Text>()
+  while @stage is :night {
+    @is_paused = false
+    @pass_minute()
+    if @is_paused { notices.push(@notice.text) }
+  }
+
+  notices
+}
+
+fn sleeper(name: Str, arrives: Int, leaves: Int) -> Walker {
+  Walker { name, arrives, leaves, gear: [], wetness: 0 }
+}
+
+test "the clock stops as the gale begins, turns and drops" {
+  gale = Gale { begins: at_time(22, 30), first: :roof }
+  var state = App.in_gale(gale, [sleeper("Ada", 0, at_time(6))])
+  expect state.stops() == [
+    "22:30  The gale is on the roof vent.",
+    "00:30  The gale is on the window.",
+    "02:30  The gale has dropped.",
+  ]
+}
+
+test "a walker who comes in with the gale is told after it, briefly" {
+  gale = Gale { begins: at_time(21, 30), first: :window }
+  var state = App.in_gale(gale, [sleeper("Ada", at_time(21, 30), at_time(7, 30))])
+  expect state.stops()[0] == "21:30  The gale is on the window. Ada is in."
+}
+
+test "a gale that drops as the last walker leaves opens the guest book, and leaves a calm night" {
+  var state =
+    App.in_gale(Gale { begins: at_time(0), first: :roof }, [sleeper("Ada", 0, at_time(4))])
+  expect state.stops()[2] == "04:00  The gale has dropped. Ada sets off: ★★★★★"
+  expect state.stage is :guest_book and state.week.page().size == 1
+
+  for _ in 0..2 { state.turn_page() }
+  next = state.night().evening.gale else panic("the second night has a gale")
+  while state.night().time < next.begins {
+    expect state.night().room.gust is none and not state.notice.text.contains("gale")
+    state.pass_minute()
+  }
+
+  expect state.night().room.gust?.vent == next.first
 }

@@ -10,7 +10,13 @@ import ./vents { Vent }
 pub data Departure { walker: Walker, gear: List<Item>, hearth_air: Air, puddles: Int }
 
 // Something that the keeper would notice.
-pub type Event = arrived(Walker) | left(Departure) | creaked(Item) | cracked(Item) | fire_went_out
+pub type Event =
+  | arrived(Walker)
+  | left(Departure)
+  | creaked(Item)
+  | cracked(Item)
+  | fire_went_out
+  | gale_moved(Vent?)  // It's on this vent now, or else it has dropped.
 
 // Leather creaks when it's this many percent of the way to cracking.
 const creaking_percent = 25
@@ -102,7 +108,7 @@ pub fn Night.swap(edit self, a: Hook, b: Hook) {
   @room.swap(a, b)
 }
 
-// Returns what happened in the minute.
+// Returns what happened in the minute, beginning with any change in the gale.
 pub fn Night.pass_minute(edit self) -> List<Event> {
   claim @time == old @time + 1
 
@@ -159,6 +165,7 @@ fn noises(before: Room, after: Room) -> List<Event> {
   }
 
   var events = List<Event>()
+  if after.gust != before.gust { events.push(:gale_moved(after.gust?.vent)) }
   if before.stove.fuel > 0 and after.stove.fuel == 0 { events.push(:fire_went_out) }
   for hook in 0..hook_count {
     (some(was), some(item)) = (before.hooks[hook], after.hooks[hook]) else continue
