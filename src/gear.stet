@@ -45,6 +45,8 @@ pub type Item {
   pub readonly strain: Size = 0,
   // All that has settled on it from the air.
   pub readonly settled: Milligrams = 0,
+  // All that it has taken from the gale.
+  pub readonly from_gale: Milligrams = 0,
 }
   claim @surface <= @kind.surface_grams * gram and @core <= @kind.core_grams * gram
   claim @kind.is_leather or @strain == 0
@@ -107,6 +109,14 @@ pub fn Item.is_rushed(self) -> Bool {
   claim result == (rushing(self) > 0)
 
   @stress() > 0
+}
+
+// Takes the gale's water on its surface until that's sodden, and returns what runs off.
+pub fn Item.catch_spray(edit self, spray: Milligrams) -> Milligrams {
+  taken = min(spray, @kind.surface_grams * gram - @surface)
+  @surface += taken
+  @from_gale += taken
+  spray - taken
 }
 
 // A minute on a hook. `warmth` is the temperature that the thing would settle at there, which the

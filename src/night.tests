@@ -1,6 +1,7 @@
 import random
 import ./evening { Weather, at_time, max_party }
 import ./gale { Gale }
+import ./vents { Opening }
 
 fn walker(name: Str, arrives: Minute, leaves: Minute) -> Walker {
   Walker { name, arrives, leaves, gear: [:wool_socks, :leather_boots, :rain_coat], wetness: 850 }
@@ -115,4 +116,59 @@ test "a night is as it would be without its gale, until the minute after that be
   }
 
   expect stormy.room.air != calm.room.air and stormy.room.outdoors == calm.room.outdoors
+}
+
+fn Night.set_vent(edit self, vent: Vent, opening: Opening) {
+  while @room.vents.opening(vent) != opening { @turn_vent(vent) }
+}
+
+// The room's air stays moister than the night's, so only the gale brings water in.
+fn gale_from_22_30(weather: Weather, roof: Opening, window: Opening) -> Night {
+  gale = Gale { begins: at_time(22, 30), first: :roof }
+  var night = Night(Evening { weather, walkers: [walker("Ada", 0, at_time(6))], gale }, 30)
+  night.set_vent(:roof, roof)
+  night.set_vent(:window, window)
+  night
+}
+
+// Runs the night to this time, and returns the water that came in on the way.
+fn Night.run_to(edit self, time: Minute) -> Int {
+  before = @room.brought_in
+  while @time < time {
+    if @room.stove.fuel < 500 { @feed_stove() }
+    _ = @pass_minute()
+  }
+
+  @room.brought_in - before
+}
+
+test "a gale from 22:30 first blows water in during the minute to 22:31" {
+  var night = gale_from_22_30(:sleet, :wide, :shut)
+  expect night.run_to(at_time(22, 30)) == 0
+  expect night.run_to(at_time(22, 31)) == 6000
+}
+
+fn milligrams_blown_in(weather: Weather, roof: Opening, window: Opening) -> Int {
+  var night = gale_from_22_30(weather, roof, window)
+  night.run_to(at_time(6))
+}
+
+test milligrams_blown_in {
+  :sleet, :wide, :wide  => 1_440_000
+  :sleet, :wide, :ajar  => 840_000
+  :sleet, :ajar, :ajar  => 240_000
+  :sleet, :shut, :shut  => 0
+  :frost, :wide, :wide  => 0
+  :breeze, :wide, :wide => 0
+}
+
+test "a keeper who shuts the vent that the gale is on, and opens the other, lets no water in" {
+  var night = gale_from_22_30(:sleet, :wide, :wide)
+  for (time, vent) in [(at_time(22, 30), Vent.roof), (at_time(0, 30), Vent.window)] {
+    expect night.run_to(time) == 0
+    night.set_vent(vent, :shut)
+    night.set_vent(vent.other(), :wide)
+  }
+
+  expect night.run_to(at_time(6)) == 0
 }

@@ -31,6 +31,12 @@ pub table Bay | title: Str | column: Column | is_high: Bool | leak: Share | heat
 // Each bay has two hooks.
 pub fn bay_of(hook: Hook) -> Bay { Bay.all[hook / 2] }
 
+pub fn hooks_in(bay: Bay) -> [Hook; 2] {
+  require bay != :hearth
+
+  [2 * Int(bay), 2 * Int(bay) + 1]
+}
+
 pub fn bay_at(column: Column, is_high: Bool) -> Bay {
   Bay.all.first_where(bay => bay.column == column and bay.is_high == is_high)
     else panic("the plan has a bay at every column and height")

@@ -1,7 +1,7 @@
 // The drying room: its air, its puddles, its racks and its stove, and the account of its water.
 import ./air { Air, Milligrams, Share, Temperature, capacity, degree, mix, toward }
 import ./gear { Item, Kind, rushing }
-import ./plan { Bay, Hook, bay_at, bay_count, bay_of, columns, hook_count }
+import ./plan { Bay, Hook, bay_at, bay_count, bay_of, columns, hook_count, hooks_in }
 import ./stove { Stove }
 import ./vents { Gust, Vent, Vents }
 
@@ -233,6 +233,7 @@ pub fn Room.pass_minute(edit self) {
     @brought_in == old @brought_in and @vented == old @vented
   }
 
+  @let_spray_in()
   @stove.pass_minute(@outdoors.temperature)
   warm(edit @air, @stove.temperature, @outdoors.temperature)
   for vent in Vent.all {
@@ -243,6 +244,17 @@ pub fn Room.pass_minute(edit self) {
   circulate(edit @air)
   dry_gear(edit @hooks, edit @air, @stove.temperature, @outdoors.temperature)
   settle(edit @air, edit @puddles, @outdoors.temperature)
+}
+
+// A wet gale's water, which falls half on each hook in its vent's bay.
+fn Room.let_spray_in(edit self) {
+  Gust { vent, .. } = @gust else return
+  spray = @vents.blown_in(vent, @gust)
+  @brought_in += spray
+  for hook in hooks_in(vent.bay) {
+    run_off = if edit @hooks[hook] is some(item) { item.catch_spray(spray / 2) } else { spray / 2 }
+    @puddles[vent.bay.column] += run_off
+  }
 }
 
 fn warm(edit bays: [Air; bay_count], iron: Temperature, outdoors: Temperature) {

@@ -84,6 +84,43 @@ test "a gale on a wide vent carries out 32% of its bay's extra water, in place o
   expect room.vented == extra * percent / 100 and room.brought_in == brought_in
 }
 
+test "spray fills a thing's outside, and the rest and an empty hook's half join the puddle" {
+  var room = frosty_room(), socks = Item.new(:wool_socks, 1, 900, 5 * degree)
+  _ = socks.catch_spray(3 * gram)
+  expect (socks.surface, socks.core) == (48 * gram, 99 * gram)
+  for _ in 0..hook_count - 2 { room.hang(soaked(:rain_coat)) }
+  room.hang(socks)
+  left = 2 * Int(Bay.window_low)
+  room.swap(left, 16)
+  room.swap(left + 1, 17)
+  for _ in 0..2 { room.turn_vent(:window) }
+  room.set_gust(Gust { vent: :window, is_wet: true })
+
+  before = copy room
+  room.let_spray_in()
+  expect (room.item_on(left).surface, room.item_on(left).core) == (50 * gram, 99 * gram)
+  expect room.item_on(left).from_gale == socks.from_gale + 2 * gram
+  expect room.item_on(left).settled == 0
+  expect room.puddles == [4 * gram, 0, 0, 0, 0] and room.air == before.air
+  expect room.brought_in == before.brought_in + 6 * gram
+  for hook in 0..hook_count {
+    expect hook == left or room.hooks[hook] == before.hooks[hook]
+  }
+}
+
+test "under the roof vent, each of two things takes its own half, and its column the rest" {
+  var room = frosty_room()
+  for hook in 0..hook_count {
+    room.hang(Item.new(:wool_coat, 0, if hook == 7 { 1000 } else { 0 }, 5 * degree))
+  }
+
+  room.turn_vent(:roof)
+  room.set_gust(Gust { vent: :roof, is_wet: true })
+  room.let_spray_in()
+  expect room.item_on(6).surface == 500 and room.puddles == [0, 0, 0, 500, 0]
+  expect room.hooks.sum(hook => hook?.from_gale else 0) == 500
+}
+
 type Celsius = Int where -20 <= it <= 15
 type Owner = Int where 0 <= it < 3
 

@@ -1,5 +1,5 @@
 // The two vents, which trade the room's air for the night's, and so lose heat along with water.
-import ./air { Share }
+import ./air { Milligrams, Share, gram }
 import ./plan { Bay }
 
 pub table Vent | title: Str  | bay: Bay {
@@ -12,11 +12,12 @@ pub table Vent.other(self) -> Vent {
   :window => :roof
 }
 
-// `exchange` is the share of the bay's air that's replaced in a minute.
-pub table Opening | exchange: Share {
-  shut            | 0
-  ajar            | 25
-  wide            | 160
+// `exchange` is the share of the bay's air that's replaced in a minute, and `blown_grams` the water
+// that a wet gale blows in during one.
+pub table Opening | exchange: Share | blown_grams: Size {
+  shut            | 0               | 0
+  ajar            | 25              | 1
+  wide            | 160             | 6
 }
 
 table Opening.next(self) -> Opening {
@@ -56,6 +57,11 @@ pub fn Vents.exchange(self, vent: Vent, gust: Gust?) -> Share {
   alone = @opening(vent).exchange
   in_calm = if @has_through_draught() { alone * 3 / 2 } else { alone }
   if gust?.vent == vent { 2 * in_calm } else { in_calm }
+}
+
+// The water that comes in at a vent in a minute of this gust.
+pub fn Vents.blown_in(self, vent: Vent, gust: Gust?) -> Milligrams {
+  if gust == Gust { vent, is_wet: true } { @opening(vent).blown_grams * gram } else { 0 }
 }
 
 test "a vent goes from shut to ajar to wide, and shuts again" {

@@ -2,10 +2,10 @@
 import ./air { degree }
 import ./gear { Item, safe_for_leather }
 import ./plan { Hook, bay_of, hook_count }
-import ./vents { Opening, Vent }
+import ./vents { Opening, Vent, Vents }
 
 type Fire = untended | rationed | roaring
-type Airing = fixed(Opening) | judged
+type Airing = fixed(Vents) | judged
 data Keeper { arranges: Bool = true, fire: Fire = :rationed, airing: Airing = :judged }
 
 // Spreads the basket over what's left of the night.
@@ -24,10 +24,14 @@ fn set_vent(edit night: Night, vent: Vent, opening: Opening) {
 }
 
 fn air_the_room(edit night: Night, airing: Airing) {
-  if airing is :fixed(opening) {
-    for vent in Vent.all { set_vent(edit night, vent, opening) }
+  humidity = night.room.air_in(:left_high).humidity_percent()
+  if airing is :fixed(vents) {
+    for vent in Vent.all { set_vent(edit night, vent, vents.opening(vent)) }
+  } else if night.room.gust is some(gust) and gust.is_wet {
+    // The sheltered vent does the roof's usual job. A dry gale is welcome.
+    set_vent(edit night, gust.vent, :shut)
+    set_vent(edit night, gust.vent.other(), if humidity > 50 { :wide } else { :ajar })
   } else {
-    humidity = night.room.air_in(:left_high).humidity_percent()
     set_vent(edit night, :roof, if humidity > 50 { :wide } else { :ajar })
     set_vent(edit night, :window, if humidity > 40 { :ajar } else { :shut })
   }
@@ -92,9 +96,9 @@ test "neglecting any one chore costs stars, and so does overdoing it" {
     (Keeper { arranges: false }, 15),
     (Keeper { fire: :untended }, 50),
     (Keeper { fire: :roaring }, 40),
-    (Keeper { airing: :fixed(:shut) }, 20),
-    (Keeper { airing: :fixed(:ajar) }, 10),
-    (Keeper { airing: :fixed(:wide) }, 5),
+    (Keeper { airing: :fixed(Vents { roof: :shut, window: :shut }) }, 20),
+    (Keeper { airing: :fixed(Vents { roof: :ajar, window: :ajar }) }, 10),
+    (Keeper { airing: :fixed(Vents { roof: :wide, window: :wide }) }, 5),
   )
   expect percent_earned(lazy) <= percent_earned(Keeper {}) - percent_lost
 }
