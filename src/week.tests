@@ -103,6 +103,16 @@ test "neglecting any one chore costs stars, and so does overdoing it" {
   expect percent_earned(lazy) <= percent_earned(Keeper {}) - percent_lost
 }
 
+test "heeding the gale earns five points more than any one setting of the vents" {
+  careful = percent_earned(Keeper {})
+  for roof in Opening.all {
+    for window in Opening.all {
+      // The percents are rounded down, so five whole points could be less than five.
+      expect careful - percent_earned(Keeper { airing: :fixed(Vents { roof, window }) }) > 5
+    }
+  }
+}
+
 test "a seed always gives the same week, with every kind of weather once" (seed: Int) {
   evenings = Week(seed).evenings
   expect evenings == Week(seed).evenings and evenings[0].weather == :drizzle
