@@ -111,7 +111,7 @@ fn inspector(night: Night, hook: Hook) {
   layer_line("inside", item.core_percent(), dryness_color(dryness_at(item.core_percent())))
   if item.kind.is_leather { layer_line("strain", item.strain_percent(), :red) }
 
-  prospect = outlook(item, beside, next_loss(night.room, hook))
+  prospect = outlook(item, beside, next_loss(night.room, hook), night.room.is_sprayed(bay))
   ui.label(prospect.text, style: Style { color: prospect.color })
 }
 
@@ -124,6 +124,7 @@ fn layer_line(title: Str, percent: Int, color: Color) {
 table Outlook | text: Str                            | color: Color {
   cracked     | "Cracked beyond mending."            | :red
   rushed      | "Too hot! The leather is straining." | :red
+  sprayed     | "The gale is blowing water onto it." | :blue
   dry         | "Dry through."                       | :green
   gathering   | "Water is settling on it."           | :magenta
   wet_inside  | "Dry outside. The inside is slow."   | :cyan
@@ -146,13 +147,14 @@ fn next_loss(room: Room, hook: Hook) -> Int {
   water_on(room.hooks[hook]) - water_on(later.hooks[hook])
 }
 
-fn outlook(item: Item, beside: Air, lost: Int) -> Outlook {
+fn outlook(item: Item, beside: Air, lost: Int, is_sprayed: Bool) -> Outlook {
   // Air that has room is never blamed, and nor is the cold when the air is full.
   claim if result is :full_air { 100 * beside.vapour >= 70 * capacity(beside.temperature) }
   claim if result is :too_cold { 100 * beside.vapour < 70 * capacity(beside.temperature) }
 
   if item.is_cracked() { return :cracked }
   if item.is_rushed() { return :rushed }
+  if is_sprayed { return :sprayed }
   if item.dryness() is :dry { return :dry }
   if lost < 0 { return :gathering }
   if dryness_at(item.surface_percent()) is :dry { return :wet_inside }

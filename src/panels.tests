@@ -96,7 +96,7 @@ test "the inspector follows boots from sodden to cracked" {
 fn outlook_in(item: Item, beside: Air) -> Outlook {
   var later = copy item, later_air = beside
   later.pass_minute(edit later_air, item.temperature)
-  outlook(item, beside, item.water() - later.water())
+  outlook(item, beside, item.water() - later.water(), false)
 }
 
 test "the outlook says what the air is doing to a thing" {
@@ -225,12 +225,25 @@ test "a cold coat that's hung over the stove gathers water until it's warm, and 
   expect night.room.gear_of(1)[0].surface_percent() <= 15
 }
 
+// By the forecast and the ticket's words, water will be blown onto this hook in the next minute.
+fn is_rained_on(night: Night, hook: Hook) -> Bool {
+  gale = night.evening.gale else return false
+  since = night.time - gale.begins
+  if night.evening.weather is :frost | :breeze or not (0 <= since < 240) { return false }
+  if (gale.first is :roof) == (since < 120) {
+    bay_of(hook).title == "under the vent" and night.room.vents.roof != :shut
+  } else {
+    bay_of(hook).title == "by the window" and night.room.vents.window != :shut
+  }
+}
+
 test "what the inspector says is happening to a thing is what the next minute does" (
   seed: u32,
   weather: Weather,
 ) {
   var rng = random.new(seed)
-  var night = Night(Evening(edit rng, weather, max_party), 20)
+  calm = Evening(edit rng, weather, max_party)
+  var night = Night(Evening { ..calm, gale: each(none, some(Gale(edit rng))) }, 20)
 
   // Nobody leaves before 04:00, so only the air takes water from a hook.
   while night.time < at_time(3, 59) {
@@ -238,12 +251,14 @@ test "what the inspector says is happening to a thing is what the next minute do
       if night.room.hooks[hook] is none { continue }
       (said, lost) = said_and_lost(night, hook)
       outlook_said = Outlook.all.first_where(each_one => each_one.text == said)
+      expect outlook_said is some(:cracked | :rushed)
+        or (outlook_said == :sprayed) == is_rained_on(night, hook)
       match outlook_said else panic("the last line isn't an outlook") {
         :gathering => expect lost < 0
         :full_air | :too_cold => expect 0 <= lost < 100
         :drying => expect lost >= 100
         :wet_inside => expect lost >= 0
-        :cracked | :rushed | :dry => {}
+        :cracked | :rushed | :sprayed | :dry => {}
       }
     }
 
@@ -318,4 +333,29 @@ test "GALE follows the opening of the vent that it's on, for just as long as it'
       _ = night.pass_minute()
     }
   }
+}
+
+test "the inspector tells of the gale's water, sodden or dry, until the window is shut" {
+  gale = Gale { begins: at_time(21), first: :window }
+  ben = Walker { ..ada(wetness: each(0, 960, 1000)), name: "Ben", arrives: gale.begins }
+  var night = Night(Evening { weather: :sleet, walkers: [ben], gale }, 20)
+  night.stoke_for(gale.begins)
+  hook = 2 * Int(Bay.window_low)
+  night.swap(0, hook)
+  for is_open in [false, true, true, false] {
+    expect (pane(night, 1, hook).last() == "The gale is blowing water onto it.") == is_open
+    expect not pane(night, 1, 1).any(row => row.contains("gale"))
+    night.turn_vent(:window)
+  }
+}
+
+test "only a crack or straining leather outranks the gale's water" {
+  var boots = Item.new(:leather_boots, 0, 850, 25 * degree), seen = List<Outlook>()
+  for _ in 0..600 {
+    var beside = Air.with_humidity(25 * degree, 300)
+    seen.push_unique(outlook(boots, beside, 0, true))
+    boots.pass_minute(edit beside, 50 * degree)
+  }
+
+  expect seen == [:sprayed, :rushed, :cracked]
 }

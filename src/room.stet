@@ -127,6 +127,11 @@ pub fn Room.is_condensing(self, bay: Bay) -> Bool {
   @air_in(bay).vapour > capacity(coldest_surface(bay, @air_in(bay), @outdoors.temperature))
 }
 
+// The gale will blow water into this bay in the coming minute.
+pub fn Room.is_sprayed(self, bay: Bay) -> Bool {
+  Vent.all.any(vent => vent.bay == bay and @vents.blown_in(vent, @gust) > 0)
+}
+
 // From socks to coat.
 pub fn Room.gear_of(self, owner: Size) -> List<Item> {
   @hooks
