@@ -78,10 +78,13 @@ pub proof fn doing_better_never_costs_a_star(
 }
 
 // What a walker notices about one thing. Where it isn't dry, this is the likeliest reason.
-type Finding = cracked | wet_inside | dewy | damp | wet | toasty | dry
+type Finding = cracked | sprayed | wet_inside | dewy | damp | wet | toasty | dry
 
 // It takes this much settled water for a walker to blame the place where a thing hung.
 const noticeable_dew = 10 * gram
+
+// And this much from the gale to blame that.
+const noticeable_spray = 10 * gram
 const toasty_temperature = 27 * degree
 
 fn finding(item: Item) -> Finding {
@@ -90,6 +93,7 @@ fn finding(item: Item) -> Finding {
     return if item.temperature >= toasty_temperature { :toasty } else { :dry }
   }
 
+  if item.from_gale >= noticeable_spray { return :sprayed }
   if dryness_at(item.surface_percent()) is :dry { return :wet_inside }
   if item.settled >= noticeable_dew { return :dewy }
   if item.dryness() is :damp { :damp } else { :wet }
@@ -97,6 +101,7 @@ fn finding(item: Item) -> Finding {
 
 table remark(shape: Shape, found: Finding) -> Str {
   :socks | :cracked    => never
+  :socks | :sprayed    => "The gale blew in on my socks."
   :socks | :wet_inside => "Socks seemed dry till I stood in them."
   :socks | :dewy       => "My socks hung cold and caught the dew."
   :socks | :damp       => "Clammy socks. Blisters by noon."
@@ -104,6 +109,7 @@ table remark(shape: Shape, found: Finding) -> Str {
   :socks | :toasty     => "Warm socks! Bliss."
   :socks | :dry        => "Dry socks."
   :boots | :cracked    => "You cooked my boots, and they split!"
+  :boots | :sprayed    => "The gale blew in on my boots."
   :boots | :wet_inside => "Boots dry outside, a bog inside."
   :boots | :dewy       => "My boots hung cold and gathered water."
   :boots | :damp       => "The boots were still damp."
@@ -111,6 +117,7 @@ table remark(shape: Shape, found: Finding) -> Str {
   :boots | :toasty     => "Boots like fresh loaves."
   :boots | :dry        => "Boots dry to the toes."
   :coat  | :cracked    => "The heat has cracked my good coat!"
+  :coat  | :sprayed    => "The gale blew in on my coat."
   :coat  | :wet_inside => "Coat looked dry. The lining wasn't."
   :coat  | :dewy       => "All the steam settled on my cold coat."
   :coat  | :damp       => "A damp coat, and a long ridge ahead."

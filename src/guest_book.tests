@@ -118,3 +118,46 @@ test star_row {
   4 => "★★★★☆"
   5 => "★★★★★"
 }
+
+fn sprayed(take item: Item, milligrams: Int) -> Item {
+  expect item.catch_spray(milligrams) == 0
+  item
+}
+
+test "a walker blames the gale from 10 g, which costs no more stars" {
+  (milligrams, text) =
+    each((10_000, "The gale blew in on my coat."), (9500, "A damp coat, and a long ridge ahead."))
+  var coat = sprayed(thing(:wool_coat, 300), milligrams)
+  while coat.surface_percent() > 30 {
+    var beside = pleasant
+    coat.pass_minute(edit beside, 22 * degree)
+  }
+
+  expect (coat.surface_percent(), coat.core_percent(), coat.settled) == (30, 30, 0)
+  expect entry_for([coat]) == Entry { name: "Ada", stars: 4, text }
+}
+
+test "the gale is forgiven once a thing has dried again" {
+  coat = after_hanging(sprayed(thing(:wool_coat, 300), 100 * gram), 22, pleasant, 12)
+  expect entry_for([coat]) == Entry { name: "Ada", stars: 5, text: "Coat light and dry." }
+}
+
+test "the gale is blamed before dew or a wet inside, but not before a crack" {
+  socks = after_hanging(
+    sprayed(thing(:thin_socks, 50), 10 * gram),
+    8,
+    Air.with_humidity(22 * degree, 900),
+    2,
+  )
+  boots = sprayed(thing(:leather_boots, 850), 10 * gram)
+  (aired, cooked) = (after_hanging(boots, 28, pleasant, 4), after_hanging(boots, 70, pleasant, 2))
+  expect socks.settled >= 10 * gram and aired.surface_percent() <= 15 and cooked.wet_percent() > 15
+  expect entry_for([socks, aired, cooked]).text
+    == "The gale blew in on my socks. The gale blew in on my boots. You cooked my boots, and they split!"
+}
+
+test "water that ran off a sodden thing isn't held against the gale" {
+  var socks = thing(:wool_socks, 900)
+  expect socks.catch_spray(100 * gram) == 95 * gram
+  expect entry_for([socks]).text == "I had to wring out my socks."
+}
