@@ -60,6 +60,11 @@ pub fn draw(edit frame: Frame, night: Night, cursor: Hook, lifted: Hook?) {
   draw_sky(edit frame, night)
   draw_walls(edit frame, night)
   for bay in Bay.all { draw_bay(edit frame, night, bay) }
+  if night.room.gust is some(gust) {
+    draw_gale(edit frame, night, gust.vent)
+    if night.room.is_sprayed(gust.vent.bay) { draw_spray(edit frame, night, gust.vent) }
+  }
+
   draw_stove(edit frame, night)
   for hook in 0..hook_count {
     draw_hook(edit frame, night, hook, hook == cursor, lifted == hook)
@@ -79,8 +84,12 @@ table falling(weather: Weather) -> (Str, Int) {
   :breeze  => ("~", 10)
 }
 
+fn sky_color(night: Night) -> Rgb {
+  blend(night_sky, (85, 105, 150), (night.time - evening.at_time(5)) * 100 / 180)
+}
+
 fn draw_sky(edit frame: Frame, night: Night) {
-  sky = blend(night_sky, (85, 105, 150), (night.time - evening.at_time(5)) * 100 / 180)
+  sky = sky_color(night)
   (mark, percent) = falling(night.evening.weather)
   for column in 0..width {
     is_marked = speckle(column + night.time / 3, 0) < percent
@@ -191,6 +200,35 @@ fn draw_hook(edit frame: Frame, night: Night, hook: Hook, is_chosen: Bool, is_li
     underline: is_lifted,
     bold: is_lifted,
   })
+}
+
+// Streaks race across the sky, and crowd against the vent that the gale is on.
+fn draw_gale(edit frame: Frame, night: Night, vent: Vent) {
+  style = Style { ..ink(pale, sky_color(night)), bold: true }
+  for column in 0..width {
+    is_over_stove = middle_of(:hearth) <= column <= middle_of(:hearth) + stove.firebox_logs
+    is_at_vent = left_of(vent.bay) - wall_width <= column < middle_of(vent.bay)
+    if not is_over_stove and (is_at_vent or (column - 2 * night.time).floor_mod(9) == 0) {
+      frame.put(column, sky_row, "»", style)
+    }
+  }
+
+  if vent is :window {
+    for row in top_of(vent.bay)..top_of(vent.bay) + bay_height { frame.put(0, row, "»", style) }
+  }
+}
+
+// Water falls in the gaps beside a bay's hooks: the nearest if the vent is ajar, or else all three.
+fn draw_spray(edit frame: Frame, night: Night, vent: Vent) {
+  (bay, is_wide) = (vent.bay, night.room.vents.opening(vent) is :wide)
+  nearest = if vent is :window { left_of(bay) } else { middle_of(bay) }
+  for column in [left_of(bay), middle_of(bay), left_of(bay) + bay_width - 1] {
+    for row in top_of(bay) + 1..top_of(bay) + bay_height {
+      if (is_wide or column == nearest) and (row - night.time).floor_mod(3) != 0 {
+        frame.put(column, row, "\\", ink((130, 190, 255), glow(night, bay)))
+      }
+    }
+  }
 }
 
 table slats(opening: Opening) -> Str {

@@ -1,4 +1,5 @@
-import ./evening { Evening, Walker }
+import ./evening { Evening, Walker, at_time }
+import ./gale { Gale }
 
 fn sleety_night() -> Night {
   gear: List<gear.Kind> = [:wool_socks, :leather_boots, :rain_coat]
@@ -83,4 +84,44 @@ test "each puddle is drawn in its own column, a cell for each 20 g, and then dee
   }
 
   expect night.time == 200 or floor.has('█')
+}
+
+// The racks are full, so that gear has every chance to hide the water.
+fn stormy_night(weather: Weather, first: Vent) -> Night {
+  walkers = List.filled(6, sleety_night().evening.walkers[0])
+  Night(Evening { weather, walkers, gale: Gale { begins: at_time(21), first } }, 20)
+}
+
+// The column and row of each cell that shows this mark.
+fn cells_showing(lines: [Str], mark: Char) -> List<(Int, Int)> {
+  var cells = List<(Int, Int)>()
+  for row, line in lines {
+    for column, cell in line.char_list() {
+      if cell == mark { cells.push((column, row)) }
+    }
+  }
+
+  cells
+}
+
+test "the gale is drawn while it blows, and its water just when and where that comes in" {
+  var night = stormy_night(each(Weather.sleet, Weather.frost), each(Vent.all))
+  while night.time < at_time(1, 10) {
+    if night.time % 7 == 0 { night.turn_vent(:roof) }
+    if night.time % 11 == 0 { night.turn_vent(:window) }
+    (text, before) = (picture(night).text(), copy night.room)
+    expect text.lines()[sky_row].contains("»") == (at_time(21) <= night.time < at_time(1))
+    expect text.lines()[7].starts_with("»") == (before.gust?.vent == :window)
+
+    night.stoke_for(1, below_fuel: 500)
+    drops = cells_showing(text.lines(), '\\')
+    expect drops.is_empty() == (night.room.brought_in == before.brought_in)
+    for (column, row) in drops {
+      expect if before.gust?.vent == :roof {
+        47 <= column < 62 and 2 < row < 7
+      } else {
+        2 <= column < 17 and 7 < row < 12
+      }
+    }
+  }
 }
