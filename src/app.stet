@@ -24,7 +24,7 @@ const news_width = 73
 pub type Stage = evening | night | guest_book | week_end
 
 // The night stands still while one of these is open.
-pub type Dialog = help | quit
+pub type Dialog = help | gale_help | quit
 
 pub data App {
   week: Week,

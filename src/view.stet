@@ -2,7 +2,7 @@
 import extra/term_ui as ui
 import extra/tui { Key, Style }
 import ./account { Account }
-import ./app { App, Pace }
+import ./app { App, Dialog, Pace }
 import ./cursor { Direction }
 import ./evening { clock }
 import ./pages
@@ -45,7 +45,8 @@ fn game(edit state: App) {
   }
 
   match state.dialog {
-    some(:help) => help_dialog(edit state)
+    some(:help) => help_dialog(edit state, help, "Space next page: gales", :gale_help)
+    some(:gale_help) => help_dialog(edit state, gale_help, "Space first page", :help)
     some(:quit) => quit_dialog(edit state)
     none => play(edit state)
   }
@@ -93,16 +94,36 @@ const help = """
   three for a crack. Puddles of 300 g or more cost another.
   """
 
-fn help_dialog(edit state: App) {
+const gale_help = """
+  Every night but the first has a gale, which the evening page forecasts.
+  It blows on one vent for two hours, then on the other for two, and then
+  drops. The clock stops each time, and GALE marks the vent that it's on.
+
+  That vent moves twice the air that it otherwise would, so it lets out
+  more water, and more heat. The other vent works as ever.
+
+  In hard frost and dry wind the gale is dry. In other weather it's wet,
+  and blows water in at the vent that it's on: 1 g a minute if that's ajar,
+  6 g if it's wide, and none if it's shut.
+
+  Half of that water falls on each of two hooks: those under the roof vent,
+  or the low ones by the window. A thing there takes it on its outside,
+  until that's sodden. The rest joins the puddle below.
+
+  To keep a wet gale out, shut the vent that it's on, and open the other.
+  """
+
+fn help_dialog(edit state: App, page: Str, turning: Str, other_page: Dialog) {
   ui.dialog(
     "help",
     "Keeping the drying room",
     width: :fixed(scene.width),
     height: :fixed(rows),
     () => {
-      ui.text(help)
+      ui.text(page)
       ui.spacer()
-      ui.label("Esc close", style: Style { dim: true }, align: :right)
+      ui.label("{turning}  Esc close", style: Style { dim: true }, align: :right)
+      if ui.is_pressed(:char(' ')) { state.dialog = other_page }
       for key in [Key.escape, Key.enter, Key.char('?'), Key.char('q')] {
         if ui.is_pressed(key) { state.dialog = none }
       }

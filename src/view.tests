@@ -291,7 +291,7 @@ test "a whole week can be played, and nothing on any screen is cut off" {
 
 test "the night waits while a dialog is open, and the racks' keys do nothing" {
   var game = Game()
-  _ = game.press(each(" ?", " q"))
+  _ = game.press(each(" ?", " ? ", " q"))
   expect not game.press("f").contains("…")
   _ = game.wait(1s)
   expect game.state.night().time == 0 and game.state.night().room.stove.logs == 10
@@ -304,6 +304,19 @@ test "the help fits on the screen" {
   screen = game.press("?")
   expect help.lines().all(line => screen.contains(line)) and screen.contains("Esc close")
   expect screen.contains("Leather cools slowly") and screen.contains("the vents as well as a move")
+}
+
+test "the help shows how to turn to its page on gales, and back, and that fits too" {
+  var game = Game()
+  first = game.press("?")
+  expect first.contains("Space next page: gales")
+  screen = game.press(" ")
+  expect gale_help.lines().all(line => screen.contains(line))
+  expect screen.contains("Space first page  Esc close") and game.press(" ") == first
+
+  _ = game.press(" ")
+  expect game.press(each(escape, "\r", "?", "q")).contains("PAUSED") and game.state.dialog is none
+  expect game.press("?") == first
 }
 
 test "q asks first, once there's something to lose" {
