@@ -110,6 +110,12 @@ pub fn App.pass_minute(edit self) {
     }
   }
 
+  // It stops as the gale begins, turns and drops.
+  claim if @week.tonight.evening.gale is some(gale)
+      and @week.tonight.time - gale.begins is 0 | 120 | 240 {
+    @is_paused
+  }
+
   events = @week.tonight.pass_minute()
 
   // Its owner may have taken what the keeper had hold of.

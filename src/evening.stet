@@ -55,6 +55,8 @@ const names: List<Text> = [
 pub fn Evening.new(edit rng: random.Rng, weather: Weather, party_size: Size) -> Evening {
   require party_size <= max_party
 
+  claim result.gale is none
+
   var walkers = List<Walker>()
   for place, name in rng.sample(names, party_size) {
     is_straggler = place >= 3 and place == party_size - 1

@@ -54,6 +54,7 @@ pub type Item {
   claim every method {
     @kind == old @kind and @owner == old @owner and @strain >= old @strain
   }
+  claim every method except [catch_spray] { @from_gale == old @from_gale }
 
 pub fn Item.new(kind: Kind, owner: Size, wetness: Share, temperature: Temperature) -> Item {
   claim result.kind == kind and result.owner == owner and result.strain == 0

@@ -88,6 +88,9 @@ const noticeable_spray = 10 * gram
 const toasty_temperature = 27 * degree
 
 fn finding(item: Item) -> Finding {
+  claim (result is :sprayed)
+    == (not item.is_cracked() and not is_dry_through(item) and item.from_gale >= 10_000)
+
   if item.is_cracked() { return :cracked }
   if item.dryness() is :dry {
     return if item.temperature >= toasty_temperature { :toasty } else { :dry }

@@ -4,7 +4,7 @@ import ./evening { Evening, Minute, Walker }
 import ./gear { Item, Kind }
 import ./plan { Bay, Hook, bay_of, hook_count }
 import ./room { Room, count_hung, hung_a_minute, is_same_thing }
-import ./vents { Vent }
+import ./vents { Gust, Vent }
 
 // What a walker found as they left.
 pub data Departure { walker: Walker, gear: List<Item>, hearth_air: Air, puddles: Int }
@@ -37,6 +37,7 @@ pub type Night {
   claim every gone in @departures { has_own_gear(gone, @evening.walkers) }
   // The water that they were judged on is the water that left the room with them.
   claim @room.packed == water_taken(@departures)
+  claim keeps_to_forecast(@room.gust, @evening, @time)
   claim every method {
     @evening == old @evening and (old @departures).is_prefix_of(@departures)
   }
@@ -44,6 +45,15 @@ pub type Night {
   // Only the keeper takes a log from the basket, or turns a vent.
   claim every method except [feed_stove] { @room.stove.logs == old @room.stove.logs }
   claim every method except [turn_vent] { @room.vents == old @room.vents }
+
+// Two hours on the first vent, two on the other, and calm before and after.
+spec fn keeps_to_forecast(blowing: Gust?, evening: Evening, time: Int) -> Bool {
+  gale = evening.gale else return blowing is none
+  gust = blowing else return time < gale.begins or time >= gale.begins + 240
+  gale.begins <= time < gale.begins + 240
+    and (gust.vent == gale.first) == (time < gale.begins + 120)
+    and gust.is_wet == (evening.weather != :frost and evening.weather != :breeze)
+}
 
 spec fn count_due(walkers: [Walker], time: Int, owner: Int, kind: Kind) -> Int {
   walker = walkers.get(owner) else return 0
@@ -128,6 +138,7 @@ pub fn Night.pass_minute(edit self) -> List<Event> {
 
   // The keeper hears of all that the clock has to stop for.
   claim result.has(:fire_went_out) == (old @room.stove.fuel > 0 and @room.stove.fuel == 0)
+  claim if @room.gust != old @room.gust { result.first() == :gale_moved(@room.gust?.vent) }
   claim every walker in @evening.walkers {
     if walker.arrives == @time { result.has(:arrived(walker)) }
   }
@@ -156,6 +167,7 @@ pub spec fn passes_a_quarter(earlier: Item?, later: Item?) -> Bool {
 
 fn noises(before: Room, after: Room) -> List<Event> {
   claim result.has(:fire_went_out) == (before.stove.fuel > 0 and after.stove.fuel == 0)
+  claim if after.gust != before.gust { result.first() == :gale_moved(after.gust?.vent) }
   claim every hook in 0..hook_count {
     if passes_a_quarter(before.hooks[hook], after.hooks[hook])
         and after.hooks[hook] is some(item)
@@ -194,7 +206,7 @@ fn use_door(
   claim room.packed - water_taken(departures) == old room.packed - water_taken(old departures)
   claim room.air == old room.air and room.puddles == old room.puddles
   claim room.stove == old room.stove and room.vents == old room.vents
-  claim room.outdoors == old room.outdoors
+  claim room.outdoors == old room.outdoors and room.gust == old room.gust
   claim every hook in 0..hook_count {
     room.hooks[hook] == (old room).hooks[hook] or (room.hooks[hook]?.strain else 0) == 0
   }

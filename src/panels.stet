@@ -152,6 +152,8 @@ fn outlook(item: Item, beside: Air, lost: Int, is_sprayed: Bool) -> Outlook {
   claim if result is :full_air { 100 * beside.vapour >= 70 * capacity(beside.temperature) }
   claim if result is :too_cold { 100 * beside.vapour < 70 * capacity(beside.temperature) }
 
+  claim (result is :sprayed) == (is_sprayed and not item.is_cracked() and not item.is_rushed())
+
   if item.is_cracked() { return :cracked }
   if item.is_rushed() { return :rushed }
   if is_sprayed { return :sprayed }

@@ -41,13 +41,15 @@ pub type Room {
   // Nothing is ever struck off the account.
   claim every method { @brought_in >= old @brought_in and @vented >= old @vented }
   // Only time moves water about, and only a walker carries any off.
-  claim every method except [pass_minute] {
-    @air == old @air and @puddles == old @puddles and @vented == old @vented
-  }
+  claim every method except [pass_minute] { @air == old @air and @vented == old @vented }
+  claim every method except [pass_minute, let_spray_in] { @puddles == old @puddles }
   claim every method except [take_down] { @packed == old @packed }
-  claim every method except [hang, swap, take_down, pass_minute] { @hooks == old @hooks }
+  claim every method except [hang, swap, take_down, pass_minute, let_spray_in] {
+    @hooks == old @hooks
+  }
   claim every method except [feed_stove] { @stove.logs == old @stove.logs }
   claim every method except [turn_vent] { @vents == old @vents }
+  claim every method except [set_gust] { @gust == old @gust }
   claim every method { @outdoors == old @outdoors }
 
 pub fn water_on(hook: Item?) -> Int {
@@ -91,6 +93,47 @@ spec fn draught(room: Room, vent: Vent) -> Int {
   (room.air[Int(vent.bay)].vapour - room.outdoors.vapour) * exchange / 1000
 }
 
+// The milligrams that the gale blows into a bay in the coming minute, in NOTES.md's own figures.
+spec fn spray_into(room: Room, bay: Bay) -> Int {
+  some(Gust { vent, is_wet: true }) = room.gust else return 0
+  opening = match (vent, bay) {
+    (:roof, :right_high) => room.vents.roof
+    (:window, :window_low) => room.vents.window
+    else => return 0
+  }
+
+  match opening {
+    :shut => 0
+    :ajar => 1000
+    :wide => 6000
+  }
+}
+
+spec fn all_spray(room: Room) -> Int {
+  spray_into(room, :right_high) + spray_into(room, :window_low)
+}
+
+// What the thing on a hook takes of that: half, or as much as its surface has room for.
+spec fn caught_on(room: Room, hook: Hook) -> Int {
+  item = room.hooks[hook] else return 0
+  min(spray_into(room, bay_of(hook)) / 2, 1000 * item.kind.surface_grams - item.surface)
+}
+
+// What's left of a bay's spray once the things on its hooks have taken theirs.
+spec fn run_off_in(room: Room, bay: Bay) -> Int {
+  if bay is :hearth { return 0 }
+  spray_into(room, bay) - caught_on(room, 2 * Int(bay)) - caught_on(room, 2 * Int(bay) + 1)
+}
+
+// It has this much more of the gale's water on its surface, and is otherwise just as it was.
+spec fn only_caught(later: Item?, earlier: Item?, caught: Int) -> Bool {
+  (some(item), some(was)) = (later, earlier) else return later == earlier
+  item.surface == was.surface + caught
+    and item.from_gale == was.from_gale + caught
+    and (item.kind, item.owner, item.core, item.temperature, item.strain, item.settled)
+      == (was.kind, was.owner, was.core, was.temperature, was.strain, was.settled)
+}
+
 pub spec fn water_in_gear(hooks: [Item?]) -> Int { hooks.sum(hook => water_on(hook)) }
 
 spec fn hung_in(hooks: [Item?; hook_count], bay: Int) -> Int {
@@ -129,6 +172,8 @@ pub fn Room.is_condensing(self, bay: Bay) -> Bool {
 
 // The gale will blow water into this bay in the coming minute.
 pub fn Room.is_sprayed(self, bay: Bay) -> Bool {
+  claim result == (spray_into(self, bay) > 0)
+
   Vent.all.any(vent => vent.bay == bay and @vents.blown_in(vent, @gust) > 0)
 }
 
@@ -229,11 +274,20 @@ pub fn Room.pass_minute(edit self) {
   // Nothing loses more than its surface held.
   claim every hook in 0..hook_count { dried_from_outside(@hooks[hook], (old @hooks)[hook]) }
 
+  // The gale's water lands once, before anything has dried.
+  claim every hook in 0..hook_count {
+    (@hooks[hook]?.from_gale else 0)
+      == ((old @hooks)[hook]?.from_gale else 0) + caught_on(old self, hook)
+  }
+
   // The account can't be balanced by blaming the vents for more than they carried.
   claim @vented
     == old @vented + max(draught(old self, :roof), 0) + max(draught(old self, :window), 0)
   claim @brought_in
-    == old @brought_in - min(draught(old self, :roof), 0) - min(draught(old self, :window), 0)
+    == old @brought_in
+      + all_spray(old self)
+      - min(draught(old self, :roof), 0)
+      - min(draught(old self, :window), 0)
   claim if @vents.roof == :shut and @vents.window == :shut {
     @brought_in == old @brought_in and @vented == old @vented
   }
@@ -253,6 +307,24 @@ pub fn Room.pass_minute(edit self) {
 
 // A wet gale's water, which falls half on each hook in its vent's bay.
 fn Room.let_spray_in(edit self) {
+  claim @brought_in == old @brought_in + all_spray(old self)
+  claim every hook in 0..hook_count {
+    only_caught(@hooks[hook], (old @hooks)[hook], caught_on(old self, hook))
+  }
+
+  claim every column in 0..columns {
+    @puddles[column] - (old @puddles)[column] == match column {
+      0 => run_off_in(old self, :window_low)
+      3 => run_off_in(old self, :right_high)
+      else => 0
+    }
+  }
+
+  // A keeper who has shut the gale out, or has only a dry one, comes to no harm from its water.
+  claim if not (@gust is some(gust) and gust.is_wet and @vents.opening(gust.vent) != :shut) {
+    self == old self
+  }
+
   Gust { vent, .. } = @gust else return
   spray = @vents.blown_in(vent, @gust)
   @brought_in += spray
@@ -320,6 +392,7 @@ fn dry_gear(
   claim every hook in 0..hook_count { dried_from_outside(hooks[hook], (old hooks)[hook]) }
   claim every hook in 0..hook_count { had_warning(hooks[hook], (old hooks)[hook]) }
   claim every hook in 0..hook_count { harmed_only_if_rushed(hooks[hook], (old hooks)[hook]) }
+  claim every hook in 0..hook_count { hooks[hook]?.from_gale == (old hooks)[hook]?.from_gale }
   claim every hook in 0..hook_count {
     warmth = warmth_in(bay_of(hook), bays[hook / 2], iron, outdoors)
     hung_a_minute(hooks[hook], (old hooks)[hook], warmth)

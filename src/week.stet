@@ -24,16 +24,24 @@ pub type Week {
 
 // Every kind of weather comes once, beginning with drizzle. Every night but the first has a gale.
 pub fn Week.new(seed: Int) -> Week {
+  claim every at, planned in result.evenings { (planned.gale is none) == (at == 0) }
+
   var rng = random.new(seed), later = Weather.all.filter(weather => weather != :drizzle)
   rng.shuffle(edit later)
 
   var evenings = List<Evening>()
   for at, weather in [Weather.drizzle] + later {
+    invariant every planned in evenings { planned.gale is none }
+
     evenings.push(Evening(edit rng, weather, party_sizes[at]))
   }
 
   // The gales are drawn last, so that a seed has the weather and walkers that it had without them.
-  for at in 1..evenings.size { evenings[at].gale = Gale(edit rng) }
+  for at in 1..evenings.size {
+    invariant every other, planned in evenings { (planned.gale is not none) == (0 < other < at) }
+
+    evenings[at].gale = Gale(edit rng)
+  }
 
   Week { seed, evenings, tonight: Night(evenings[0], daily_logs) }
 }
