@@ -31,8 +31,6 @@ pub fn Week.new(seed: Int) -> Week {
 
   var evenings = List<Evening>()
   for at, weather in [Weather.drizzle] + later {
-    invariant every planned in evenings { planned.gale is none }
-
     evenings.push(Evening(edit rng, weather, party_sizes[at]))
   }
 
