@@ -58,6 +58,7 @@ pub type Item {
 
 pub fn Item.new(kind: Kind, owner: Size, wetness: Share, temperature: Temperature) -> Item {
   claim result.kind == kind and result.owner == owner and result.strain == 0
+  claim result.from_gale == 0
   claim result.surface_percent() == wetness / 10 and result.core_percent() == wetness / 10
 
   // A gram's milligrams and a share's thousandths cancel.

@@ -25,6 +25,7 @@ pub type Week {
 // Every kind of weather comes once, beginning with drizzle. Every night but the first has a gale.
 pub fn Week.new(seed: Int) -> Week {
   claim every at, planned in result.evenings { (planned.gale is none) == (at == 0) }
+  claim result.evenings.first() == result.tonight.evening
 
   var rng = random.new(seed), later = Weather.all.filter(weather => weather != :drizzle)
   rng.shuffle(edit later)
