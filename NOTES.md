@@ -1,7 +1,11 @@
 # Notes
 
 ## Open questions
-None.
+- Is it right that a shake throws less than a tenth when its bay's air hasn't room for that much?
+  The ticket asks for a tenth, but rules 2 and 4 forbid overfilling the air, and rule 13 forbids
+  putting the rest in a puddle. So for now the rest stays on the thing.
+- Should a shake into full air have a notice of its own, or be spared the wait? For now it's like
+  any other under 1 g: "Hardly anything comes out of" even a sodden coat, and it waits 30 minutes.
 
 ## Rules that must always hold
 1. Every gram that's brought in is in gear, air or puddles, or is recorded as vented outdoors.
@@ -21,6 +25,8 @@ None.
     6 g if it's wide. Every gram is in the account.
 11. That water lands only on the outside of the things on that vent's two hooks, or in their puddle.
 12. The gale keeps to its forecast, and the clock stops each time that it changes.
+13. A shake moves water only from the outside of the thing that I shake, and only into its bay's air.
+14. Nothing is shaken twice in less than 30 minutes, however I move it.
 
 ## Other rules
 - A game is one week of seven nights, and nothing is saved.
@@ -37,6 +43,14 @@ None.
 - Walkers hang their own gear in the bays nearest the door that have a free hook, left hook first,
   whether or not that's safe for it.
 - Moving gear takes no time. A thing that's picked up stays on its hook until it's put down.
+- A shake throws a tenth of the water on a thing's outside, rounded down to a milligram, or as much
+  as its bay's air has room for if that's less. It takes no time, and neither stops nor starts the
+  clock. It leaves the thing's warmth and strain, and its counts of dew and the gale's water.
+- `s` shakes whatever is on the chosen hook, even if it's dry, cracked or picked up, and I still
+  hold what I held. On an empty hook it does nothing.
+- A shake's notice gives the grams that really came out, rounded down, or says "Hardly anything"
+  under 1 g, and isn't red. Every shake starts the 30 minutes, even one that throws nothing. Trying
+  sooner only brings a red notice of when they end, even if the owner will have left by then.
 - Ten logs come each day, and unburned ones in the basket are kept. The stove holds three, starts
   each night with one for free, and relights when it's fed.
 - Each evening the room starts aired and mopped, with its vents shut and a fresh account. What's
@@ -66,6 +80,6 @@ None.
 - When a creak calls for the vents, "No hook is cool. Open the vents!" takes the place of "It's too
   hot there!" Told briefly, the line ends with "Open the vents!", once, after any count. Room is
   kept for it, so more of the news is counted if need be.
-- The help has a second page, about gales. Space turns from either page to the other.
+- The help has a second page, about gales and shaking. Space turns from either page to the other.
 - Quitting asks first while a week is under way. Ctrl-C doesn't ask.
 - Another week, after the last page, uses the next seed.
