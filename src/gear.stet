@@ -1,5 +1,6 @@
 // One piece of gear, which holds water in its surface and in its core.
 import ./air { Air, Milligrams, Share, Temperature, capacity, degree, gram, toward }
+import ./evening { Minute }
 
 pub type Shape = socks | boots | coat
 
@@ -26,6 +27,12 @@ const strain_that_cracks = 60 * 10 * degree
 // Fibres hold on to their last water. Below this share, a surface dries more and more slowly.
 const clinging_share = 200
 
+// A shake throws this share of the surface's water.
+const shaken_share = 100
+const minutes_between_shakes = 30
+
+pub data ShakenTooSoon { next_shake: Minute }
+
 const max_dry_percent = 15
 const max_damp_percent = 40
 
@@ -47,6 +54,8 @@ pub type Item {
   pub readonly settled: Milligrams = 0,
   // All that it has taken from the gale.
   pub readonly from_gale: Milligrams = 0,
+  // The earliest that it can be shaken.
+  pub readonly next_shake: Minute = 0,
 }
   claim @surface <= @kind.surface_grams * gram and @core <= @kind.core_grams * gram
   claim @kind.is_leather or @strain == 0
@@ -119,6 +128,17 @@ pub fn Item.catch_spray(edit self, spray: Milligrams) -> Milligrams {
   @surface += taken
   @from_gale += taken
   spray - taken
+}
+
+// Throws some of its surface's water into the air, and returns how much. What the air has no room
+// for stays on the surface.
+pub fn Item.shake(edit self, edit beside: Air, time: Minute) -> Milligrams {
+  if time < @next_shake { fail ShakenTooSoon { next_shake: @next_shake } }
+  thrown = min(@surface * shaken_share / 1000, beside.spare())
+  @surface -= thrown
+  beside.vapour += thrown
+  @next_shake = time + minutes_between_shakes
+  thrown
 }
 
 // A minute on a hook. `warmth` is the temperature that the thing would settle at there, which the

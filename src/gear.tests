@@ -1,3 +1,5 @@
+import ./evening { at_time }
+
 // Hangs a thing in air that's kept at this warmth and humidity.
 fn Item.hang_in(edit self, celsius: Int, humidity: Share, minutes: Int) {
   for _ in 0..minutes {
@@ -125,4 +127,50 @@ test "boots that were saved from cracking, and then dried, can be warmed for the
   expect not boots.is_cracked()
   boots.hang_in(70, 50, 180)
   expect not boots.is_cracked() and boots.strain == strain
+}
+
+fn holding(kind: Kind, surface: Milligrams, core: Milligrams = 0) -> Item {
+  Item { kind, owner: 0, surface, core, temperature: 20 * degree }
+}
+
+const mild_air = Air { temperature: 20 * degree, vapour: 20 * gram }
+
+test "a shake at 23:45 throws a tenth of the outside's water, and the next must wait for 00:15" {
+  var coat = holding(:wool_coat, 100 * gram, 300 * gram), beside = mild_air
+  expect coat.shake(edit beside, at_time(23, 45)) == 10 * gram
+  for time in at_time(23, 45)..at_time(0, 15) {
+    expect coat.shake(edit beside, time) fails ShakenTooSoon { next_shake: at_time(0, 15) }
+  }
+
+  expect (coat.surface, coat.core) == (90 * gram, 300 * gram)
+  expect beside == Air { ..mild_air, vapour: 30 * gram }
+  expect coat.shake(edit beside, at_time(0, 15)) == 9 * gram
+}
+
+test "a shake's tenth is rounded down to a milligram, and however little it is, the thing waits" {
+  (surface, thrown) = each((5000, 500), (19, 1), (9, 0), (0, 0))
+  var socks = holding(:thin_socks, surface), beside = mild_air
+  expect socks.shake(edit beside, 0) == thrown
+  expect socks.surface == surface - thrown and beside.vapour == 20 * gram + thrown
+  expect socks.shake(edit beside, 29) fails ShakenTooSoon { next_shake: 30 }
+}
+
+test "a shake throws no more than the air has room for, and the rest stays on the thing" {
+  (spare, thrown) = each((10_001, 10_000), (10_000, 10_000), (9999, 9999), (0, 0))
+  vapour = capacity(20 * degree) - spare
+  var coat = holding(:wool_coat, 100 * gram), beside = Air { ..mild_air, vapour }
+  expect coat.shake(edit beside, 0) == thrown and coat.next_shake == 30
+  expect coat.surface == 100 * gram - thrown and beside.vapour == vapour + thrown
+}
+
+test "anything can be shaken, and keeps its warmth, its strain and its counts of dew and gale" {
+  var item = soaked(each(Kind.all)), beside = mild_air
+  item.hang_in(50, 200, 150)
+  item.hang_in(5, 1000, 600)
+  _ = item.catch_spray(10 * gram)
+  expect item.is_cracked() == item.kind.is_leather
+
+  before = item
+  thrown = item.shake(edit beside, 0)
+  expect thrown > 0 and item == Item { ..before, surface: before.surface - thrown, next_shake: 30 }
 }

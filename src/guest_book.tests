@@ -161,3 +161,9 @@ test "water that ran off a sodden thing isn't held against the gale" {
   expect socks.catch_spray(100 * gram) == 95 * gram
   expect entry_for([socks]).text == "I had to wring out my socks."
 }
+
+test "the gale is still blamed for water that has been shaken out again" {
+  var coat = sprayed(thing(:wool_coat, 236), 10 * gram), beside = pleasant
+  expect coat.shake(edit beside, 0) / gram == 5 and coat.dryness() is :damp
+  expect entry_for([coat]).text == "The gale blew in on my coat."
+}

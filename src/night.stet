@@ -1,5 +1,5 @@
 // One night as it runs: walkers come in, the room does its work, and they leave when they said.
-import ./air { Air, toward }
+import ./air { Air, Milligrams, toward }
 import ./evening { Evening, Minute, Walker }
 import ./gear { Item, Kind }
 import ./plan { Bay, Hook, bay_of, hook_count }
@@ -117,6 +117,8 @@ pub fn Night.swap(edit self, a: Hook, b: Hook) {
 
   @room.swap(a, b)
 }
+
+pub fn Night.shake(edit self, hook: Hook) -> Milligrams { @room.shake(hook, @time) }
 
 // Returns what happened in the minute, beginning with any change in the gale.
 pub fn Night.pass_minute(edit self) -> List<Event> {

@@ -1,6 +1,7 @@
 import random
 import ./evening { Weather, at_time, max_party }
 import ./gale { Gale }
+import ./gear { ShakenTooSoon }
 import ./vents { Opening }
 
 fn walker(name: Str, arrives: Minute, leaves: Minute) -> Walker {
@@ -171,4 +172,29 @@ test "a keeper who shuts the vent that the gale is on, and opens the other, lets
   }
 
   expect night.run_to(at_time(6)) == 0
+}
+
+// A walker has one thing of each kind, so this keeps its own diary of shakes by owner and kind.
+test "however gear is shuffled, a shake is refused just within 30 minutes of that thing's last" (
+  seed: u32,
+  weather: Weather,
+) {
+  var rng = random.new(seed), last_shaken = Map<(Int, Kind), Int>()
+  evening = Evening(edit rng, weather, max_party)
+  var night = Night(Evening { ..evening, gale: Gale(edit rng) }, 30)
+  while not night.is_over() {
+    night.swap(rng.below(hook_count), rng.below(hook_count))
+    if rng.chance(0.02) { night.turn_vent(Vent.all[rng.below(2)]) }
+    _ = night.run_to(night.time + 1)
+
+    (hook, before) = (rng.below(hook_count), copy night.room)
+    item = before.hooks[hook] else continue
+    if last_shaken.get((item.owner, item.kind)) is some(last) and night.time - last < 30 {
+      expect night.shake(hook) fails ShakenTooSoon { next_shake: last + 30 }
+      expect night.room == before
+    } else {
+      expect night.shake(hook) == min(item.surface / 10, before.air[hook / 2].spare())
+      last_shaken[(item.owner, item.kind)] = night.time
+    }
+  }
 }

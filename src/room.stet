@@ -1,5 +1,6 @@
 // The drying room: its air, its puddles, its racks and its stove, and the account of its water.
 import ./air { Air, Milligrams, Share, Temperature, capacity, degree, mix, toward }
+import ./evening { Minute }
 import ./gear { Item, Kind, rushing }
 import ./plan { Bay, Hook, bay_at, bay_count, bay_of, columns, hook_count, hooks_in }
 import ./stove { Stove }
@@ -40,11 +41,12 @@ pub type Room {
   claim every bay_air in @air { bay_air.vapour <= capacity(bay_air.temperature) }
   // Nothing is ever struck off the account.
   claim every method { @brought_in >= old @brought_in and @vented >= old @vented }
-  // Only time moves water about, and only a walker carries any off.
-  claim every method except [pass_minute] { @air == old @air and @vented == old @vented }
+  // Only time or a shake moves water about, and only a walker carries any off.
+  claim every method except [pass_minute, shake] { @air == old @air }
+  claim every method except [pass_minute] { @vented == old @vented }
   claim every method except [pass_minute, let_spray_in] { @puddles == old @puddles }
   claim every method except [take_down] { @packed == old @packed }
-  claim every method except [hang, swap, take_down, pass_minute, let_spray_in] {
+  claim every method except [hang, swap, shake, take_down, pass_minute, let_spray_in] {
     @hooks == old @hooks
   }
   claim every method except [feed_stove] { @stove.logs == old @stove.logs }
@@ -228,6 +230,12 @@ pub fn Room.swap(edit self, a: Hook, b: Hook) {
   }
 
   @hooks.swap(a, b)
+}
+
+// Shakes what's on a hook into its bay's air, and returns the water that came out.
+pub fn Room.shake(edit self, hook: Hook, time: Minute) -> Milligrams {
+  edit item = @hooks[hook] else return 0
+  item.shake(edit @air[Int(bay_of(hook))], time)
 }
 
 // Takes down all of one walker's gear, for them to leave in.

@@ -121,12 +121,32 @@ test "under the roof vent, each of two things takes its own half, and its column
   expect room.hooks.sum(hook => hook?.from_gale else 0) == 500
 }
 
+test "a shake changes one thing and its bay's air, and no other air, hook or puddle" {
+  var room = room_full_of(:wool_coat)
+  (hook, before) = (each(0..hook_count), copy room)
+  expect room.shake(hook, 0) == 14_450
+  expect room.item_on(hook).surface == 144_500 - 14_450
+
+  var expected = copy before
+  expected.hooks[hook] = room.hooks[hook]
+  expected.air[hook / 2].vapour += 14_450
+  expect room == expected
+}
+
+test "two wet coats in one bay fill its air, and what won't fit doesn't reach the floor" {
+  var room = room_full_of(:wool_coat)
+  spare = room.air_in(:door_low).spare()
+  expect room.shake(0, 0) == 14_450 and room.shake(1, 0) == spare - 14_450
+  expect room.air_in(:door_low).humidity_percent() == 100 and room.in_puddles() == 0
+}
+
 type Celsius = Int where -20 <= it <= 15
 type Owner = Int where 0 <= it < 3
 
 type Chore =
   | hang(Kind, Owner, Share)
   | swap(Hook, Hook)
+  | shake(Hook, u16)
   | take_down(Owner)
   | feed
   | turn(Vent)
@@ -146,6 +166,7 @@ test "whatever is done, the account balances and no air is overfull" (
         room.hang(Item.new(kind, owner, wetness, celsius * degree))
       }
       :swap(a, b) => room.swap(a, b)
+      :shake(hook, time) => _ = room.shake(hook, time) catch _ {}
       :take_down(owner) => _ = room.take_down(owner)
       :feed => room.feed_stove() catch _ {}
       :turn(vent) => room.turn_vent(vent)
