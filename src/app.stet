@@ -1,4 +1,5 @@
 // The state of the interface, and what the keeper can do. This knows nothing about the screen.
+import ./air { gram }
 import ./cursor { Direction }
 import ./evening { clock }
 import ./gear { Item, safe_for_leather }
@@ -81,6 +82,21 @@ pub fn App.use_hook(edit self) {
 }
 
 pub fn App.held(self) -> Item? { @night().room.hooks[try @lifted] }
+
+// Shakes what's at the cursor, whatever is held.
+pub fn App.shake(edit self) {
+  item = @night().room.hooks[@cursor] else return
+  title = title_of(@night(), item)
+  thrown = @week.tonight.shake(@cursor) catch refusal {
+    return @announce("{title} can be shaken again at {clock(refusal.next_shake)}.", true)
+  }
+
+  if thrown < gram {
+    @announce("Hardly anything comes out of {title}.", false)
+  } else {
+    @announce("You shake {thrown / gram} g out of {title}.", false)
+  }
+}
 
 pub fn App.feed_stove(edit self) {
   @week.tonight.feed_stove() catch refusal { return @announce(refusal.message, true) }

@@ -188,7 +188,7 @@ fn key_line(state: App) {
     )
   } else {
     ui.label(
-      "arrows choose  Enter pick up  Space run/pause  1 2 3 speed  ? help  q quit",
+      "arrows choose  Enter lift  s shake  Space run/pause  1 2 3 speed  ? help  q quit",
       style: Style { dim: true },
     )
   }
@@ -210,6 +210,7 @@ fn night_keys(edit state: App) {
 
   if ui.is_pressed(:enter) { state.use_hook() }
   if ui.is_pressed(:escape) { state.lifted = none }
+  if ui.is_pressed(:char('s')) { state.shake() }
   if ui.is_pressed(:char('f')) { state.feed_stove() }
   if ui.is_pressed(:char('r')) { state.week.tonight.turn_vent(:roof) }
   if ui.is_pressed(:char('w')) { state.week.tonight.turn_vent(:window) }

@@ -341,7 +341,7 @@ test "the night waits while the terminal is too small, and is centred in a large
 
 test "any keys can be pressed at any time" (seed: Int, choices: List<(u8, u8)>) {
   var game = Game.at_start(seed)
-  keys = "\r\r\r hjklhjklffrw123?qn{escape}".char_list()
+  keys = "\r\r\r hjklhjklssffrw123?qn{escape}".char_list()
   for (key, minutes) in choices.first_items(40) {
     expect not game.press("{keys[key % keys.size]}").contains("…")
     for _ in 0..Int(minutes) {
@@ -379,4 +379,127 @@ test "q asks on every page from the first night to the last morning, and not aft
 
   _ = game.press("q")
   expect game.session.has_quit()
+}
+
+fn notice_on(screen: Str) -> Text { screen.lines()[22].trim() }
+
+// The inspector's percents: outside, inside and, for leather, strain.
+fn layer_readings(screen: Str) -> List<Int> {
+  screen.lines()
+    .filter(row => ["outside ", "inside  ", "strain  "].any(title => row.contains(title)))
+    .filter_map(row => (try row.words().last()).trim_suffix("%").to_int())
+}
+
+test "s shakes Jon's coat, socks and boots, and the coat waits 30 minutes wherever it's hung" {
+  var game = Game(seed: 3)
+  var screen = game.press("k")
+  expect layer_readings(screen) == [75, 75] and screen.contains("Air over the door: 14°, 49% full")
+
+  screen = game.press("s")
+  expect notice_on(screen) == "18:00  You shake 12 g out of Jon's rain coat."
+  expect not game.state.notice.is_warning
+  expect layer_readings(screen) == [67, 75] and screen.contains("Air over the door: 14°, 76% full")
+  expect screen.lines().any(row => row.contains("━") and row.contains("76%"))
+  expect screen.contains("Water 778 g = gear 520 + air 258 + puddles 0 + vented 0 + packed 0")
+  expect screen.contains("PAUSED") and game.state.night().time == 0
+
+  for (keys, thing, grams, was, full) in [
+    ("j", "wool socks", 3, 49, 57),
+    ("l", "leather boots", 5, 57, 68),
+  ] {
+    expect game.press(keys).contains("Air by the door: 14°, {was}% full")
+    screen = game.press("s")
+    expect notice_on(screen) == "18:00  You shake {grams} g out of Jon's {thing}."
+    expect screen.contains("Air by the door: 14°, {full}% full")
+  }
+
+  expect layer_readings(screen) == [67, 75, 0]
+
+  before = copy game.state.night().room
+  expect notice_on(game.press("hks")) == "18:00  Jon's rain coat can be shaken again at 18:30."
+  expect game.state.notice.is_warning and game.state.night().room == before
+
+  _ = game.press("\rhhhh\r")
+  expect game.kind_on(left_hook(:over_stove)) == :rain_coat
+  game.run_to(18, 29)
+  expect notice_on(game.press("s")) == "18:29  Jon's rain coat can be shaken again at 18:30."
+  game.run_to(18, 30)
+  expect notice_on(game.press("s")) == "18:30  You shake 7 g out of Jon's rain coat."
+}
+
+// Ada leaves at midnight.
+fn Game.with_ada(things: List<gear.Kind>, wetness: Int) -> Game {
+  ada = Walker { name: "Ada", arrives: 0, leaves: at_time(0), gear: things, wetness }
+  Game.on_evening(Evening { weather: :drizzle, walkers: [ada] })
+}
+
+test "a shake of under 1 g is hardly anything, and the thing waits like any other" {
+  (wetness, text) = each(
+    (0, "18:00  Hardly anything comes out of Ada's thin socks."),
+    (100, "18:00  Hardly anything comes out of Ada's thin socks."),
+    (199, "18:00  Hardly anything comes out of Ada's thin socks."),
+    (200, "18:00  You shake 1 g out of Ada's thin socks."),
+  )
+  var game = Game.with_ada([:thin_socks], wetness)
+  expect notice_on(game.press("s")) == text and not game.state.notice.is_warning
+  expect notice_on(game.press("s")) == "18:00  Ada's thin socks can be shaken again at 18:30."
+}
+
+test "as the air fills, a shake's notice gives what really came out" {
+  var game = Game.with_ada([:wool_coat, :rain_coat, :leather_coat], 1000)
+  expect notice_on(game.press("s")) == "18:00  You shake 17 g out of Ada's wool coat."
+  expect notice_on(game.press("ls")) == "18:00  You shake 7 g out of Ada's rain coat."
+  game.swap(1, 2)
+  screen = game.press("s")
+  expect notice_on(screen) == "18:00  Hardly anything comes out of Ada's leather coat."
+  expect screen.contains("Air by the door: 14°, 100% full") and screen.contains("puddles 0")
+}
+
+test "a refusal names the time past midnight, even if the owner will have left by then" {
+  var game = Game.with_ada([:wool_coat], 850)
+  game.run_to(23, 45)
+  expect notice_on(game.press("ss")) == "23:45  Ada's wool coat can be shaken again at 00:15."
+}
+
+test "s shakes what's on the chosen hook, and the keeper still holds what they held" {
+  var game = Game(seed: 3)
+  socks = game.state.night().room.hooks[0]
+  expect notice_on(game.press("\rks")) == "18:00  You shake 12 g out of Jon's rain coat."
+  expect game.state.held() == socks
+
+  screen = game.press("js")
+  expect notice_on(screen) == "18:00  You shake 3 g out of Jon's wool socks."
+  expect screen.contains("Holding Jon's wool socks:")
+}
+
+test "s does nothing on an empty hook, on the evening page or in a dialog" {
+  var game = Game.at_start(3)
+  _ = game.press(each("\rhhh", "\r\rhhh", "", "\r?", "\r? ", "\rq"))
+  before = copy game.state
+  _ = game.press("s")
+  expect game.state == before
+}
+
+test "s does nothing in the guest book" {
+  var game = Game()
+  while game.state.stage is :night { game.state.pass_minute() }
+  before = copy game.state
+  expect game.press("s").contains("The guest book") and game.state == before
+}
+
+test "neither a shake nor a refusal stops a running clock, or holds it up" {
+  var game = Game(seed: 3)
+  _ = game.press(" ")
+  for said in ["You shake 3 g", "can be shaken again at 18:30."] {
+    expect game.press("s").contains(said)
+    _ = game.wait(500ms)
+  }
+
+  expect game.state.night().time == 5 and not game.state.is_paused
+}
+
+test "the line of keys names s with all the others, and fits" {
+  var game = Game()
+  expect game.press("").lines()[23]
+    == "arrows choose  Enter lift  s shake  Space run/pause  1 2 3 speed  ? help  q quit"
 }
