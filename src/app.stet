@@ -25,7 +25,7 @@ const news_width = 73
 pub type Stage = evening | night | guest_book | week_end
 
 // The night stands still while one of these is open.
-pub type Dialog = help | gale_help | quit
+pub type Dialog = help | more_help | quit
 
 pub data App {
   week: Week,
@@ -85,6 +85,13 @@ pub fn App.held(self) -> Item? { @night().room.hooks[try @lifted] }
 
 // Shakes what's at the cursor, whatever is held.
 pub fn App.shake(edit self) {
+  claim @is_paused == old @is_paused and @week.tonight.time == old @week.tonight.time
+  claim @lifted == old @lifted
+  claim every hook in 0..hook_count {
+    hook == old @cursor
+      or @week.tonight.room.hooks[hook] == (old self).week.tonight.room.hooks[hook]
+  }
+
   item = @night().room.hooks[@cursor] else return
   title = title_of(@night(), item)
   thrown = @week.tonight.shake(@cursor) catch refusal {

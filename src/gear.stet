@@ -64,10 +64,11 @@ pub type Item {
     @kind == old @kind and @owner == old @owner and @strain >= old @strain
   }
   claim every method except [catch_spray] { @from_gale == old @from_gale }
+  claim every method except [shake] { @next_shake == old @next_shake }
 
 pub fn Item.new(kind: Kind, owner: Size, wetness: Share, temperature: Temperature) -> Item {
   claim result.kind == kind and result.owner == owner and result.strain == 0
-  claim result.from_gale == 0
+  claim result.from_gale == 0 and result.next_shake == 0
   claim result.surface_percent() == wetness / 10 and result.core_percent() == wetness / 10
 
   // A gram's milligrams and a share's thousandths cancel.
@@ -133,6 +134,9 @@ pub fn Item.catch_spray(edit self, spray: Milligrams) -> Milligrams {
 // Throws some of its surface's water into the air, and returns how much. What the air has no room
 // for stays on the surface.
 pub fn Item.shake(edit self, edit beside: Air, time: Minute) -> Milligrams {
+  // It dries only into air that has room, and never overfills it.
+  claim if @water() < (old self).water() { beside.vapour <= capacity(beside.temperature) }
+
   if time < @next_shake { fail ShakenTooSoon { next_shake: @next_shake } }
   thrown = min(@surface * shaken_share / 1000, beside.spare())
   @surface -= thrown

@@ -3,7 +3,7 @@ import ./air { Air, Milligrams, toward }
 import ./evening { Evening, Minute, Walker }
 import ./gear { Item, Kind }
 import ./plan { Bay, Hook, bay_of, hook_count }
-import ./room { Room, count_hung, hung_a_minute, is_same_thing }
+import ./room { Room, count_hung, hung_a_minute, is_same_thing, only_shaken }
 import ./vents { Gust, Vent }
 
 // What a walker found as they left.
@@ -45,6 +45,8 @@ pub type Night {
   // Only the keeper takes a log from the basket, or turns a vent.
   claim every method except [feed_stove] { @room.stove.logs == old @room.stove.logs }
   claim every method except [turn_vent] { @room.vents == old @room.vents }
+  // Tending the stove or the vents does nothing to the gear, so it can't cut a thing's wait short.
+  claim every method except [swap, shake, pass_minute] { @room.hooks == old @room.hooks }
 
 // Two hours on the first vent, two on the other, and calm before and after.
 spec fn keeps_to_forecast(blowing: Gust?, evening: Evening, time: Int) -> Bool {
@@ -118,7 +120,18 @@ pub fn Night.swap(edit self, a: Hook, b: Hook) {
   @room.swap(a, b)
 }
 
-pub fn Night.shake(edit self, hook: Hook) -> Milligrams { @room.shake(hook, @time) }
+pub fn Night.shake(edit self, hook: Hook) -> Milligrams {
+  claim match (old @room).hooks[hook] {
+    none => succeeds and result == 0 and @room == old @room
+    some(was) if @time < was.next_shake => fails and @room == old @room
+    some(was) => succeeds
+      and result == min(was.surface / 10, (old @room).air[hook / 2].spare())
+      and only_shaken(@room, old @room, hook, result)
+      and @room.hooks[hook]?.next_shake == @time + 30
+  }
+
+  @room.shake(hook, @time)
+}
 
 // Returns what happened in the minute, beginning with any change in the gale.
 pub fn Night.pass_minute(edit self) -> List<Event> {

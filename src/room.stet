@@ -63,6 +63,7 @@ pub fn water_on(hook: Item?) -> Int {
 pub spec fn is_same_thing(later: Item?, earlier: Item?) -> Bool {
   later?.owner == earlier?.owner
     and later?.kind == earlier?.kind
+    and later?.next_shake == earlier?.next_shake
     and (later?.strain else 0) >= (earlier?.strain else 0)
 }
 
@@ -132,8 +133,31 @@ spec fn only_caught(later: Item?, earlier: Item?, caught: Int) -> Bool {
   (some(item), some(was)) = (later, earlier) else return later == earlier
   item.surface == was.surface + caught
     and item.from_gale == was.from_gale + caught
+    and item.next_shake == was.next_shake
     and (item.kind, item.owner, item.core, item.temperature, item.strain, item.settled)
       == (was.kind, was.owner, was.core, was.temperature, was.strain, was.settled)
+}
+
+// This much has gone from the surface of the thing on a hook into its bay's air. But for that
+// thing's wait, nothing else in the room has changed.
+pub spec fn only_shaken(later: Room, earlier: Room, hook: Hook, thrown: Int) -> Bool {
+  (some(item), some(was)) = (later.hooks[hook], earlier.hooks[hook]) else return false
+  item.surface == was.surface - thrown
+    and (item.kind, item.owner, item.core, item.temperature, item.strain)
+      == (was.kind, was.owner, was.core, was.temperature, was.strain)
+    and (item.settled, item.from_gale) == (was.settled, was.from_gale)
+    and (later.puddles, later.vented, later.packed, later.brought_in)
+      == (earlier.puddles, earlier.vented, earlier.packed, earlier.brought_in)
+    and (later.stove, later.vents, later.gust, later.outdoors)
+      == (earlier.stove, earlier.vents, earlier.gust, earlier.outdoors)
+    and (every other in 0..hook_count {
+      other == hook or later.hooks[other] == earlier.hooks[other]
+    })
+    and every bay in 0..bay_count {
+      later.air[bay].temperature == earlier.air[bay].temperature
+        and later.air[bay].vapour
+          == earlier.air[bay].vapour + if bay == hook / 2 { thrown } else { 0 }
+    }
 }
 
 pub spec fn water_in_gear(hooks: [Item?]) -> Int { hooks.sum(hook => water_on(hook)) }

@@ -45,8 +45,8 @@ fn game(edit state: App) {
   }
 
   match state.dialog {
-    some(:help) => help_dialog(edit state, help, "Space next page: gales", :gale_help)
-    some(:gale_help) => help_dialog(edit state, gale_help, "Space first page", :help)
+    some(:help) => help_dialog(edit state, help, "Space next page: gales and shaking", :more_help)
+    some(:more_help) => help_dialog(edit state, more_help, "Space first page", :help)
     some(:quit) => quit_dialog(edit state)
     none => play(edit state)
   }
@@ -74,6 +74,7 @@ const help = """
   arrows or hjkl  choose a hook          f      feed the stove a log
   Enter           pick up, hang or swap  r, w   turn the roof vent or window
   Space           run or pause           1 2 3  run slow, steady or fast
+  s               shake the thing on the chosen hook
 
   Each rail shows how warm gear gets there, and how full the air is. Gear
   is blue where it's wet, and the number under it is its wetter layer. At
@@ -82,19 +83,18 @@ const help = """
   Warm air takes up water until it's full. Then nothing dries, and water
   settles on the window, the stone wall and any gear that's cold. Vents let
   water out, and heat with it. Two together make a through draught.
+  Logs that you don't burn are kept for tomorrow.
 
   Thick things dry outside first, and only warmth and time reach the inside.
   Leather is brown. Over 30° it strains (!) while it's wet inside, and in
   the end it cracks (╳). Leather cools slowly, so a creak in a hot room
   needs the vents as well as a move.
 
-  Logs that you don't burn are kept for tomorrow.
-
   A walker takes off one star for each damp thing, two if it's over 40, and
   three for a crack. Puddles of 300 g or more cost another.
   """
 
-const gale_help = """
+const more_help = """
   Every night but the first has a gale, which the evening page forecasts.
   It blows on one vent for two hours, then on the other for two, and then
   drops. The clock stops each time, and GALE marks the vent that it's on.
@@ -111,6 +111,10 @@ const gale_help = """
   until that's sodden. The rest joins the puddle below.
 
   To keep a wet gale out, shut the vent that it's on, and open the other.
+
+  A shake (s) throws a tenth of the water on a thing's outside into the air
+  beside it, or as much as that air has room for. It takes no time. The
+  thing then waits 30 minutes for its next shake, wherever you hang it.
   """
 
 fn help_dialog(edit state: App, page: Str, turning: Str, other_page: Dialog) {

@@ -311,12 +311,20 @@ test "the help shows how to turn to its page on gales, and back, and that fits t
   first = game.press("?")
   expect first.contains("Space next page: gales")
   screen = game.press(" ")
-  expect gale_help.lines().all(line => screen.contains(line))
+  expect more_help.lines().all(line => screen.contains(line))
   expect screen.contains("Space first page  Esc close") and game.press(" ") == first
 
   _ = game.press(" ")
   expect game.press(each(escape, "\r", "?", "q")).contains("PAUSED") and game.state.dialog is none
   expect game.press("?") == first
+}
+
+test "the help names s on its first page, and explains shaking on its second" {
+  var game = Game()
+  first = game.press("?")
+  expect first.contains("s               shake") and first.contains("next page: gales and shaking")
+  second = game.press(" ")
+  expect ["throws a tenth", "has room for", "30 minutes"].all(part => second.contains(part))
 }
 
 test "q asks first, once there's something to lose" {
