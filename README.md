@@ -15,6 +15,9 @@ Every night but the first has a gale, which the evening page forecasts. It blows
 hours and then on the other, and doubles the air that the vent moves. A wet gale also blows water in
 while that vent is open, onto the two hooks there and the floor below them.
 
+A shake throws a tenth of the water on a thing's outside into the air of its bay, or as much as that
+air has room for. It takes no time, and the thing then waits 30 minutes for its next.
+
 ## Playing
 It needs a UTF-8 terminal of at least 80 by 24, and looks best in colour.
 
@@ -26,6 +29,7 @@ It needs a UTF-8 terminal of at least 80 by 24, and looks best in colour.
 |-|-|
 | Arrows, or `h` `j` `k` `l` | Choose a hook |
 | Enter | Pick a thing up, then hang it or swap it. Esc lets go |
+| `s` | Shake the thing on the chosen hook |
 | `f` | Feed the stove a log |
 | `r`, `w` | Turn the roof vent or the window: shut, ajar, wide |
 | Space | Run or pause the night |
@@ -45,16 +49,16 @@ The numbers are those of the rules in NOTES.md.
    exactly the water in the gear that has left. The figures for the screen add up exactly. Each is
    rounded down to a gram, but for the air's, which takes on the others' fractions and so can be up
    to 4 g high. The figures for vented and packed move only when that water does.
-2. As gear dries, it trades water only with the air of its own bay, and never dries past what that
-   air can hold. Nor does a puddle.
+2. As gear dries or is shaken, it trades water only with the air of its own bay, and never dries
+   past what that air can hold. Nor does a puddle.
 3. In any minute, the air gets no more of a thing's water than was already in its surface, once
    any of the gale's had landed. What it gets doesn't depend on what's in the core. The core drains
    only into a drier surface.
-4. After each minute, no air holds more than its capacity at its temperature. Air that's too moist
-   for its bay's coldest surface, by 20 mg or more, gives up water there, and air that isn't too
-   moist for that surface or for its own warmth gives up none. What settles stays in its own
-   column. Gear gains water from the air only when it's too cold for the air beside it, or under 20%
-   wet outside.
+4. After each minute or shake, no air holds more than its capacity at its temperature. Air that's
+   too moist for its bay's coldest surface, by 20 mg or more, gives up water there, and air that
+   isn't too moist for that surface or for its own warmth gives up none. What settles stays in its
+   own column. Gear gains water from the air only when it's too cold for the air beside it, or under
+   20% wet outside.
 5. Only leather is ever strained, and only while it's over 30°, 16% wet or more inside, and wetter
    inside than out. So heat never hurts a thing that's dry. Each such minute adds its degrees over
    30 times the gap between its layers, and it cracks at exactly 600, which is an hour at 40° when
@@ -85,6 +89,14 @@ The numbers are those of the rules in NOTES.md.
     vent call for, or else it's calm, and it's dry just in hard frost and dry wind. The game is marked
     as paused when it begins, turns and drops. That the evening page prints those times, and that
     the gale's notice comes first, are only tested.
+13. A shake moves exactly a tenth of a thing's outside water, rounded down to a milligram, into its
+    bay's air, or all that the air has room for if that's less. But for that thing's wait, nothing
+    else in the room changes, and on an empty hook nothing does. No hook but the chosen one is
+    shaken, and the time, the pause and which thing is held stay as they were.
+14. A shake sets its thing's wait to end 30 minutes on. A shake is refused just when that wait hasn't
+    ended, and then nothing in the room changes. The wait goes with the thing when it's moved, and
+    no minute, gale, log or vent alters when it ends. The grams and the time in a shake's notices are
+    only tested.
 
 The guest book finds the gale to blame just when a thing is uncracked, isn't dry and has taken 10 g
 from it. Told that water is being blown onto a thing, the inspector's outlook says so unless the
@@ -125,8 +137,8 @@ quarter of the way to cracking, and when the fire goes out with a log left.
   and the puddles that are drawn, are compared with the game's own numbers, and the inspector's
   outlook and the picture's blown water with what the next minute does. Most colours aren't tested.
 
-On seeds 1 to 4, the careful keeper earns 537 of 580 stars, or 92.6%. With the vents left one way
-all week, it earns:
+On seeds 1 to 4, the careful keeper earns 537 of 580 stars, or 92.6%, and never shakes a thing. With
+the vents left one way all week, it earns:
 
 | | Window shut | Window ajar | Window wide |
 |-|-|-|-|
