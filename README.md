@@ -41,84 +41,82 @@ A walker gives five stars, less one for each damp thing (16 to 40%), two for eac
 for each crack, and one if 300 g or more lies in puddles. Nobody gives fewer than one.
 
 ## What's proved
-The numbers are those of the rules in NOTES.md.
+The numbers are those of the rules in NOTES.md. Each rule has the limits that are given under
+"Where the proofs stop".
 
-1. Every milligram that's brought in is in gear (hung or packed), air or puddles, or is recorded as
-   vented. A vent is charged with exactly its share of the difference between its bay's air and the
-   night's, which is doubled while the gale is on it, and a shut one with nothing. What's packed is
-   exactly the water in the gear that has left. The figures for the screen add up exactly. Each is
-   rounded down to a gram, but for the air's, which takes on the others' fractions and so can be up
-   to 4 g high. The figures for vented and packed move only when that water does.
-2. As gear dries or is shaken, it trades water only with the air of its own bay, and never dries
-   past what that air can hold. Nor does a puddle.
-3. In any minute, the air gets no more of a thing's water than was already in its surface, once
-   any of the gale's had landed. What it gets doesn't depend on what's in the core. The core drains
-   only into a drier surface.
-4. After each minute or shake, no air holds more than its capacity at its temperature. Air that's
-   too moist for its bay's coldest surface, by 20 mg or more, gives up water there, and air that
-   isn't too moist for that surface or for its own warmth gives up none. What settles stays in its
-   own column. Gear gains water from the air only when it's too cold for the air beside it, or under
-   20% wet outside.
-5. Only leather is ever strained, and only while it's over 30°, 16% wet or more inside, and wetter
-   inside than out. So heat never hurts a thing that's dry. Each such minute adds its degrees over
-   30 times the gap between its layers, and it cracks at exactly 600, which is an hour at 40° when
-   it's sodden inside and dry outside. Strain never goes down, and nothing cracks that wasn't a
-   quarter of the way there a minute before.
-6. Each walker leaves in the minute that they named, with as many things of each kind as they
-   brought, and nobody else's. The racks hold the gear of those who are in, and nothing more. A
-   thing is hung on the first free hook. Swapping two disturbs no other hook, and nothing changes
-   hook or owner as time passes.
-7. A walker gives exactly the stars that are described above, for their gear as it was taken down
-   and for all that lay in puddles in that minute. So five stars mean dry, sound gear and under
-   300 g on the floor, and a crack means two at most. Drier gear, less strain or a drier floor
-   never means fewer stars. Each night's page is kept as it was written, in order, and the week's
-   stars are the sum of its pages', out of five for each entry.
-8. The inspector's outlook blames full air only if the air that it's given is at least 70% full, and
-   the cold only if it's less. That this agrees with the inspector's line about the air is only
-   tested.
-9. A minute's news is at most 73 characters, which is what the line has left after the time. If it
-   has a creak, no hook's rail is under 30° and a vent isn't wide, it says "Open the vents!",
-   whatever else happened. Otherwise it never ends with those words. That the screen's notice is
-   this news, for that minute's events and room, is only tested.
-10. Beyond what the vents trade with the night air, a minute in the room brings in exactly 1 g if a
-    wet gale is on a vent that's ajar, 6 g if that's wide, and otherwise nothing. Rule 1 covers it.
-11. As that water lands, the thing on each of that vent's two hooks takes half on its outside, or as
-    much as it has room for there, and the rest joins that column's puddle. No inside, no air, no
-    count of dew and no other hook or puddle changes.
-12. Every night but the first has a gale. In each minute it's on the vent that its start and first
-    vent call for, or else it's calm, and it's dry just in hard frost and dry wind. The game is marked
-    as paused when it begins, turns and drops. That the evening page prints those times, and that
-    the gale's notice comes first, are only tested.
-13. A shake moves exactly a tenth of a thing's outside water, rounded down to a milligram, into its
-    bay's air, or all that the air has room for if that's less. But for that thing's wait, nothing
-    else in the room changes, and on an empty hook nothing does. No hook but the chosen one is
-    shaken, and the time, the pause and which thing is held stay as they were.
-14. A shake sets its thing's wait to end 30 minutes on. A shake is refused just when that wait hasn't
-    ended, and then nothing in the room changes. The wait goes with the thing when it's moved, and
-    no minute, gale, log or vent alters when it ends. The grams and the time in a shake's notices are
-    only tested.
+1. **No water is lost.** Every milligram that's brought in is in gear (hung or packed), air or
+   puddles, or is recorded as vented. "Vented" is exactly what the open vents carried out, and
+   "packed" is exactly the water in gear that has left. The water line's figures add up. Each is
+   rounded down to a gram, except the air's, which takes on the others' fractions and so can be up
+   to 4 g high.
+2. **Drying needs room in the air.** Gear that dries or is shaken trades water only with the air of
+   its own bay. Neither gear nor a puddle gives the air more than it can hold.
+3. **The inside dries through the outside.** In a minute, the air gets no more from a thing than was
+   on its outside, counting what the gale has just blown on. How much it gets doesn't depend on the
+   inside, which drains only into a drier outside.
+4. **Air is never overfull** after a minute or a shake. Air that's too moist for its bay's coldest
+   surface, by 20 mg or more, drips into the puddle below. Air that isn't too moist for that surface,
+   or for its own warmth, doesn't drip. Gear takes water from the air only when it's too cold for
+   that air, or under 20% wet outside.
+5. **Only rushed leather cracks.** It strains just while it's over 30°, 16% wet or more inside, and
+   wetter inside than out, so heat never hurts a dry thing. The strain grows in step with the degrees
+   over 30 and the gap between inside and outside. At 40°, 100% wet inside and 0% outside, a crack
+   takes an hour. Strain never goes down, and nothing cracks unless it was a quarter of the way
+   there a minute before.
+6. **Walkers leave on time, with their own gear.** They take as many things of each kind as they
+   brought, and nobody else's. The racks hold just the gear of those who are in. A new thing goes on
+   the first free hook, a swap disturbs no third hook, and nothing changes hook or owner by itself.
+7. **The stars are fair.** A walker gives exactly the stars that are described above, for their gear
+   and the puddles as they leave. So five stars mean dry, sound gear and under 300 g on the floor,
+   and a crack means two at most. Drier gear, less strain or a drier floor never means fewer. Each
+   night's page is kept as it was written, and the week's stars are their sum, out of five for each
+   walker. That the week's last page lists the nights in order is only tested.
+8. **The inspector blames full air only from 70% full,** and the cold only below that.
+9. **A minute's news fits its line.** It says "Open the vents!" if there's a creak, no rail is under
+   30° and a vent isn't wide, whatever else happened. Otherwise it never ends with those words.
+10. **A wet gale blows in exactly 1 g a minute** at a vent that's ajar, and 6 g at one that's wide.
+    It blows in nothing at a shut vent, and nor does a dry gale. Any gale doubles the water that its
+    vent trades with the night air.
+11. **The gale's water lands on its vent's two hooks.** The thing on each takes half on its outside,
+    or as much as it has room for there. The rest joins the puddle below, and none lands elsewhere.
+12. **Every night but the first has a gale, which keeps to its times:** two hours on one vent, then
+    two on the other. It's dry just in hard frost and dry wind. It's only tested that its wind and
+    water act on the room in those very minutes, and that the evening page prints the right times.
+13. **A shake moves a tenth of a thing's outside water into its bay's air,** rounded down to a
+    milligram, or all that the air has room for if that's less. It starts that thing's wait, and
+    changes nothing else in the room. On an empty hook it does nothing. No hook but the chosen one is
+    shaken, and the time, the pause and what you hold stay as they were.
+14. **A thing waits 30 minutes between shakes.** A shake is refused just during that wait, and then
+    changes nothing in the room. The wait goes with the thing when it's moved, and no gale, log or
+    vent makes it shorter or longer.
 
-The guest book finds the gale to blame just when a thing is uncracked, isn't dry and has taken 10 g
-from it. Told that water is being blown onto a thing, the inspector's outlook says so unless the
-thing is cracked or straining, and it never says so otherwise.
-
-A log leaves the basket only when the stove is fed, which works whenever there's a log and room for
-it. Unburned logs are kept, and ten are added each day. During a night, a vent changes only when it's
-turned. The game is marked as paused when a walker arrives, when leather on the racks passes a
-quarter of the way to cracking, and when the fire goes out with a log left.
+These are proved too:
+- The game pauses when a walker arrives, when leather on the racks gets a quarter of the way to
+  cracking, when the fire goes out with a log left, and when a gale begins, turns or drops.
+- A log leaves the basket only when the stove is fed, which works whenever there's a log and room for
+  it. The next night's basket has just the logs that were left in it, and ten more.
+- During a night, a vent changes only when it's turned.
+- The guest book blames the gale just for a thing that's uncracked, isn't dry and has taken 10 g or
+  more from it.
+- The inspector says that the gale is blowing water onto a thing just when it is, unless the thing
+  is cracked or straining.
 
 ## Where the proofs stop
-- They take the curve of the air's capacity, the formulas for warmth, and the tables of gear, bays
-  and vents, as given.
-- Rules 2 to 5 and 11 are proved of the steps that make up a minute: the gale's water landing, one
-  thing's drying, the racks' drying, and the settling. Of the whole minute it's proved that the
-  account balances, that no air is overfull, that nothing loses more than its surface held, that
-  each thing takes its share of the gale's water once, before it dries, and all of rule 5, with each
-  thing warmed and strained once, at its own bay's warmth. That a minute warms, mixes and settles
-  the air once each is only tested.
-- They end at the numbers and entries that the screen is given. Drawing those is only tested.
-- They're about calls that return, and don't show that the game never panics. The claims about the
-  week's pages also assume that working those out doesn't overflow.
+- **The keys and the clock.** The proofs say what a minute, a move, a shake, a log or a turn of a
+  vent does. It's only tested that each key does the right one of those, that a tick of the clock
+  runs just one minute, and that the clock stands still while the game is paused.
+- **The screen.** The proofs cover how the water line, the stars, the news and the blame are worked
+  out. It's only tested that the inspector is given the right thing, air and gale to judge, that the
+  news is of the right minute, and that the screen then shows each answer. The wording of remarks
+  and notices is only tested too, as are the grams and the time in a shake's notice.
+- **The steps of a minute.** Rules 2 to 4 and 11 are proved of single steps: the gale's water
+  landing, gear drying, and water settling. That a minute warms, mixes and settles the air once each
+  is only tested. Rules 1, 5 and 10 are proved of the whole minute. So are these: no air ends
+  overfull, nothing loses more than was on its outside, and each thing takes its share of the gale
+  just once.
+- **The physics' own numbers.** How much water air can hold, the formulas for warmth, and the tables
+  of gear, bays and vents are taken as given.
+- **Crashes.** The proofs don't show that the game never panics, as it would if a sum overflowed.
 
 ## What's only tested
 - That the air's capacity is close to real air's and grows with warmth, that gear and puddles do
@@ -127,12 +125,12 @@ quarter of the way to cracking, and when the fire goes out with a log left.
 - Each evening's weather, walkers and times, and how wet and warm their gear comes in.
 - That a gale can begin at each of its times and on either vent, and that it changes nothing before
   it begins.
-- That nothing else pauses the game, that the clock waits for a pause, a dialog or a small
-  terminal, and that quitting asks first.
+- That nothing else pauses the game, that the clock waits for a dialog or a small terminal, and
+  that quitting asks first.
 - The balance: a scripted keeper who's careful earns at least 85% of the stars over four sample
   weeks, and fewer if it neglects the racks or the stove. By heeding the gale it earns at least five
   points more than with any one setting of the vents. The figures are below.
-- The remarks in the guest book, the week's verdict, the rest of the notices, and the keys.
+- The remarks in the guest book, the week's verdict, and the order of a minute's news.
 - The screens. The readings in the inspector, in the walkers' lines, on the rails and on the pages,
   and the puddles that are drawn, are compared with the game's own numbers, and the inspector's
   outlook and the picture's blown water with what the next minute does. Most colours aren't tested.
