@@ -3,6 +3,7 @@ import sockets { FakeSignals }
 import system { FakeEnv, FakeLog, FakeStdin, FakeStdout }
 import unix { FakeTerminal }
 import extra/tui
+import ./cells { cells_in }
 import ./week
 import ./evening
 
@@ -14,11 +15,13 @@ with Env = FakeEnv.new(),
   Terminal = FakeTerminal.new()
 
 // Only the cells that change are sent, so this plays the output up to where the screen is closed.
-fn last_screen() -> Text {
+fn last_frame() -> tui.Frame {
   var screen = tui.Pane.new(80, 24, 0)
   _ = screen.push(Stdout.out.cut_bytes("\x1b[?1049l").0)
-  screen.frame(0).text()
+  screen.frame(0)
 }
+
+fn last_screen() -> Text { last_frame().text() }
 
 test "q quits, and the terminal is put back" {
   // If the q were lost, the program would rightly keep running.
@@ -60,4 +63,17 @@ test "--seed chooses the week" {
 test "a seed that isn't a number is refused" {
   Env.arguments = ["--seed", "soon"]
   expect main() == 2
+}
+
+test "with TERM=xterm, every cell of Jon's boots shows against its bay" {
+  run_as_written()
+  Env.arguments = ["--seed", "3"]
+  Env.vars["TERM"] = "xterm"
+  Stdin.after(1s, "\r")
+  Stdin.after(2s, "\x03")
+  _ = main()
+  boots = cells_in(last_frame(), 70, 9, 6, 3).filter(cell => cell.mark != ' ')
+  expect boots.map(cell => "{cell.mark}").join("") == "███████▄▄▀▀▀▀▀"
+  expect boots.count(cell => cell.shows()) == 14
+  expect not boots.any(cell => cell.style.color is :rgb(_, _, _))
 }

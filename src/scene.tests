@@ -1,5 +1,7 @@
+import ./cells { Cell, cells_in, shown_in }
 import ./evening { Evening, Walker, at_time }
 import ./gale { Gale }
+import ./week { Week }
 
 fn sleety_night() -> Night {
   gear: List<gear.Kind> = [:wool_socks, :leather_boots, :rain_coat]
@@ -124,4 +126,25 @@ test "the gale is drawn while it blows, and its water just when and where that c
       }
     }
   }
+}
+
+// The cells of all ten bays that aren't blank, in a terminal with 16 colours.
+fn drawn_in_16_colors(night: Night) -> List<Cell> {
+  cells_in(shown_in(:ansi16, picture(night)), 2, 2, 75, 10).filter(cell => cell.mark != ' ')
+}
+
+test "in 16 colours, the mist shows in a cold room" {
+  var night = Week(3).tonight
+  while night.time < at_time(21) { _ = night.pass_minute() }
+  mist = drawn_in_16_colors(night).filter(cell => cell.mark is '░' | '·')
+  expect mist.size > 100 and mist.count(cell => not cell.shows()) == 0
+}
+
+test "in 16 colours, the rails, hooks, stove and gear show in a hot room" {
+  var night = Week(3).tonight
+  for _ in 0..2 { night.feed_stove() }
+  while night.time < at_time(19, 25) { _ = night.pass_minute() }
+  drawn = drawn_in_16_colors(night)
+  expect "°╯┃".char_list().map(mark => drawn.count(cell => cell.mark == mark)) == [9, 12, 6]
+  expect drawn.count(cell => not cell.shows()) == 0
 }
