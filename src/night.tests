@@ -1,7 +1,9 @@
 import random
+import ./air { Share, Temperature }
 import ./evening { Weather, at_time, max_party }
 import ./gale { Gale }
 import ./gear { ShakenTooSoon }
+import ./room { with_bay_at }
 import ./vents { Opening }
 
 fn walker(name: Str, arrives: Minute, leaves: Minute) -> Walker {
@@ -11,6 +13,10 @@ fn walker(name: Str, arrives: Minute, leaves: Minute) -> Walker {
 fn night_with(walkers: List<Walker>) -> Night { Night(Evening { weather: :drizzle, walkers }, 30) }
 
 fn Night.things_hung(self) -> Int { @room.hooks.count(hook => hook is not none) }
+
+pub fn set_rail(edit night: Night, bay: Bay, warmth: Temperature, humidity: Share = 500) {
+  night.room = with_bay_at(night.room, bay, warmth, humidity)
+}
 
 test "gear goes up when its walker arrives, and comes down when they leave" {
   var night = night_with([walker("Ada", 0, 3), walker("Ben", 2, 4)])

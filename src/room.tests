@@ -16,6 +16,17 @@ fn Room.in_air(self) -> Int { @air.sum(bay_air => bay_air.vapour) }
 
 fn Room.item_on(self, hook: Hook) -> Item { @hooks[hook] else panic("the hook is empty") }
 
+// The room with a bay's air changed, so that its rail gives this warmth and humidity.
+pub fn with_bay_at(take room: Room, bay: Bay, warmth: Temperature, humidity: Share) -> Room {
+  while room.warmth_at(bay) != warmth {
+    room.air[Int(bay)].temperature += warmth - room.warmth_at(bay)
+  }
+
+  room.air[Int(bay)] = Air.with_humidity(room.air_in(bay).temperature, humidity)
+  room.brought_in = room.in_gear() + room.packed + room.in_air() + room.in_puddles() + room.vented
+  room
+}
+
 fn room_full_of(kind: Kind) -> Room {
   var room = frosty_room()
   for _ in 0..hook_count { room.hang(soaked(kind)) }

@@ -1,6 +1,9 @@
+import colors { ColorSupport }
+import ./air { Share }
 import ./cells { Cell, cells_in, shown_in }
 import ./evening { Evening, Walker, at_time }
 import ./gale { Gale }
+import ./night { set_rail }
 import ./week { Week }
 
 fn sleety_night() -> Night {
@@ -9,9 +12,9 @@ fn sleety_night() -> Night {
   Night(Evening { weather: :sleet, walkers }, 20)
 }
 
-fn picture(night: Night, cursor: Hook = 0) -> Frame {
+fn picture(night: Night, cursor: Hook = 0, lifted: Hook? = none) -> Frame {
   var frame = Frame.new((width, height))
-  draw(edit frame, night, cursor, none)
+  draw(edit frame, night, cursor, lifted)
   frame
 }
 
@@ -128,15 +131,21 @@ test "the gale is drawn while it blows, and its water just when and where that c
   }
 }
 
-// The cells of all ten bays that aren't blank, in a terminal with 16 colours.
-fn drawn_in_16_colors(night: Night) -> List<Cell> {
-  cells_in(shown_in(:ansi16, picture(night)), 2, 2, 75, 10).filter(cell => cell.mark != ' ')
+// The cells of all ten bays that aren't blank, in a terminal with this palette.
+fn drawn_in_bays(
+  night: Night,
+  palette: ColorSupport,
+  cursor: Hook = 0,
+  lifted: Hook? = none,
+) -> List<Cell> {
+  frame = shown_in(palette, picture(night, cursor, lifted))
+  cells_in(frame, 2, 2, 75, 10).filter(cell => cell.mark != ' ')
 }
 
 test "in 16 colours, the mist shows in a cold room" {
   var night = Week(3).tonight
   while night.time < at_time(21) { _ = night.pass_minute() }
-  mist = drawn_in_16_colors(night).filter(cell => cell.mark is '░' | '·')
+  mist = drawn_in_bays(night, :ansi16).filter(cell => cell.mark is '░' | '·')
   expect mist.size > 100 and mist.count(cell => not cell.shows()) == 0
 }
 
@@ -144,7 +153,77 @@ test "in 16 colours, the rails, hooks, stove and gear show in a hot room" {
   var night = Week(3).tonight
   for _ in 0..2 { night.feed_stove() }
   while night.time < at_time(19, 25) { _ = night.pass_minute() }
-  drawn = drawn_in_16_colors(night)
+  drawn = drawn_in_bays(night, :ansi16)
   expect "°╯┃".char_list().map(mark => drawn.count(cell => cell.mark == mark)) == [9, 12, 6]
   expect drawn.count(cell => not cell.shows()) == 0
+}
+
+const palettes: [ColorSupport; 3] = [:ansi16, :ansi256, :true_color]
+
+// The minutes from 18:00 that the stove is kept full, which leave it dead or roaring at 22:00.
+type Stoking = Int where 60 <= it <= 240
+
+// It's 22:00, and a wet gale blows in at the wide roof vent. Ada's boots have cracked over the
+// stove, and the first seven hooks hold one of each kind of gear, which has just come in.
+fn busy_night(wetness: Share, stoking: Stoking) -> Night {
+  ada = Walker { name: "Ada", arrives: 0, leaves: 700, gear: [:leather_boots], wetness: 850 }
+  late = gear.Kind.all.chunks(3)
+    .map(kinds => Walker { ..ada, name: "Ben", arrives: at_time(22), gear: kinds, wetness })
+
+  gale = Gale { begins: at_time(22), first: :roof }
+  var night = Night(Evening { weather: :fog, walkers: [ada] + late, gale }, 20)
+  night.swap(0, 2 * Int(Bay.over_stove))
+  night.stoke_for(stoking)
+  night.stoke_for(at_time(22) - stoking, below_fuel: 0)
+  for _ in 0..2 { night.turn_vent(:roof) }
+  night
+}
+
+test "gear, labels, cracks, readings and blown water show, in bays from -5° to 80°" {
+  var night = busy_night(each(0, 500, 1000), 100)
+  palette = each(palettes)
+  for celsius in [-5, 14, 22, 35, 50, 80] {
+    for bay in Bay.all { set_rail(edit night, bay, celsius * degree, 1000) }
+    drawn = drawn_in_bays(night, palette)
+    expect "█▀▄▌▐Ben╳°%━╯┃░·\\".char_list().all(mark => drawn.any(cell => cell.mark == mark))
+    expect drawn.first_where(cell => not cell.shows()) is none
+  }
+}
+
+type Celsius = Int where -10 <= it <= 100
+
+test "nothing in a bay has the colour that's behind it, at any warmth or wetness" (
+  rails: [(Celsius, Share); plan.bay_count],
+  wetness: Share,
+  stoking: Stoking,
+  cursor: Hook,
+  lifted: Hook?,
+) {
+  var night = busy_night(wetness, stoking)
+  for at, (celsius, humidity) in rails {
+    set_rail(edit night, Bay.all[at], celsius * degree, humidity)
+  }
+
+  for palette in palettes {
+    expect drawn_in_bays(night, palette, cursor, lifted).first_where(cell => not cell.shows())
+      is none
+  }
+}
+
+test "every cell of a sodden thing has another colour than when it's dry" {
+  (palette, celsius) = (each(palettes), each(-5, 14, 22, 35, 50, 80))
+  frames = [0, 1000].map(wetness => {
+    var night = busy_night(wetness, 100)
+    for bay in Bay.all { set_rail(edit night, bay, celsius * degree) }
+    shown_in(palette, picture(night))
+  })
+
+  for hook in 0..gear.Kind.all.size {
+    (left, top) = (left_of(bay_of(hook)) + 1 + hook % 2 * 7, top_of(bay_of(hook)) + 1)
+    (dry, sodden) = (cells_in(frames[0], left, top, 6, 3), cells_in(frames[1], left, top, 6, 3))
+    expect dry.count(cell => cell.mark != ' ') >= 8
+    for at, cell in dry {
+      expect cell.mark == ' ' or cell.style.color != sodden[at].style.color
+    }
+  }
 }
