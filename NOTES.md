@@ -27,6 +27,7 @@
 12. The gale keeps to its forecast, and the clock stops each time that it changes.
 13. A shake moves water only from the outside of the thing that I shake, and only into its bay's air.
 14. Nothing is shaken twice in less than 30 minutes, however I move it.
+15. In 16 colours or more, nothing in a bay is drawn in the colour that's behind it.
 
 ## Other rules
 - A game is one week of seven nights, and nothing is saved.
@@ -58,6 +59,8 @@
 - Water that leaves in a walker's gear counts as still being in gear, and is shown as "packed".
 - What condenses in a bay drips into the puddle in its own column, which only the low bay's air
   dries.
+- In 256 colours or more, a bay's tint reddens as it warms. In 16, every bay is black, like the
+  inside of the stove, and only its rail tells its warmth.
 - Degrees and percents are shown without their fractions, so leather can strain at a reading of 30°.
 - With both vents open, each moves half as much air again. The vent that a gale is on moves twice
   what it otherwise would.

@@ -1,4 +1,5 @@
 // The picture of the room.
+import colors { ColorSupport }
 import extra/tui { Frame, Style }
 import ./air { degree, gram }
 import ./evening { Weather }
@@ -20,6 +21,7 @@ const bay_width = 15
 const bay_height = 5
 const right_wall = wall_width + plan.columns * bay_width
 
+const black: Rgb = (0, 0, 0)
 const night_sky: Rgb = (8, 12, 30)
 const timber: Rgb = (120, 85, 55)
 const stone: Rgb = (105, 105, 115)
@@ -45,8 +47,10 @@ fn speckle(a: Int, b: Int) -> Int {
   (((mixed ^ (mixed >> 13)) *% 1_274_126_177) >> 16).floor_mod(100)
 }
 
-// A bay is blue when it's cold, and reddens as it warms.
-fn glow(night: Night, bay: Bay) -> Rgb {
+// A bay is blue when it's cold, and reddens as it warms. In 16 colours it stays black, since those
+// tints would come out as the very blue of water and the red of leather and timber.
+fn glow(night: Night, bay: Bay, palette: ColorSupport) -> Rgb {
+  if palette is :ansi16 { return black }
   celsius = night.room.warmth_at(bay) / degree
   if celsius < 22 {
     blend((14, 26, 54), (40, 32, 36), (celsius - 10) * 8)
@@ -56,18 +60,18 @@ fn glow(night: Night, bay: Bay) -> Rgb {
 }
 
 // `lifted` is the hook whose gear the keeper has hold of.
-pub fn draw(edit frame: Frame, night: Night, cursor: Hook, lifted: Hook?) {
+pub fn draw(edit frame: Frame, night: Night, cursor: Hook, lifted: Hook?, palette: ColorSupport) {
   draw_sky(edit frame, night)
   draw_walls(edit frame, night)
-  for bay in Bay.all { draw_bay(edit frame, night, bay) }
+  for bay in Bay.all { draw_bay(edit frame, night, bay, palette) }
   if night.room.gust is some(gust) {
     draw_gale(edit frame, night, gust.vent)
-    if night.room.is_sprayed(gust.vent.bay) { draw_spray(edit frame, night, gust.vent) }
+    if night.room.is_sprayed(gust.vent.bay) { draw_spray(edit frame, night, gust.vent, palette) }
   }
 
-  draw_stove(edit frame, night)
+  draw_stove(edit frame, night, palette)
   for hook in 0..hook_count {
-    draw_hook(edit frame, night, hook, hook == cursor, lifted == hook)
+    draw_hook(edit frame, night, hook, hook == cursor, lifted == hook, palette)
   }
 
   for vent in Vent.all { draw_vent(edit frame, night, vent) }
@@ -132,8 +136,8 @@ fn draw_walls(edit frame: Frame, night: Night) {
 }
 
 // The air, misty as it fills, and the rail with its readings.
-fn draw_bay(edit frame: Frame, night: Night, bay: Bay) {
-  background = glow(night, bay)
+fn draw_bay(edit frame: Frame, night: Night, bay: Bay, palette: ColorSupport) {
+  background = glow(night, bay, palette)
   humidity = night.room.air_in(bay).humidity_percent()
   mist = ink(blend(background, pale, 35), background)
   for row in top_of(bay)..top_of(bay) + bay_height {
@@ -151,15 +155,15 @@ fn draw_bay(edit frame: Frame, night: Night, bay: Bay) {
   frame.put(middle_of(bay) + 1, top_of(bay), "{humidity}% ", ink((150, 190, 245), background))
 }
 
-fn draw_stove(edit frame: Frame, night: Night) {
+fn draw_stove(edit frame: Frame, night: Night, palette: ColorSupport) {
   hot_iron = blend(iron, (235, 90, 45), (night.room.stove.temperature / degree - 80) / 2)
   for row in top_of(:over_stove)..top_of(:hearth) {
-    frame.put(middle_of(:hearth), row, "┃", ink(hot_iron, glow(night, :over_stove)))
+    frame.put(middle_of(:hearth), row, "┃", ink(hot_iron, glow(night, :over_stove, palette)))
   }
 
   (left, top) = (left_of(:hearth) + 2, top_of(:hearth))
   for row, line in ["     ┃     ", "▄▄▄▄███▄▄▄▄", "█         █", "█         █", "█▀▀▀▀▀▀▀▀▀█"] {
-    frame.put(left, top + row, line, ink(hot_iron, glow(night, :hearth)))
+    frame.put(left, top + row, line, ink(hot_iron, glow(night, :hearth, palette)))
   }
 
   for column in 1..10 {
@@ -179,10 +183,17 @@ fn block(eighths: Int) -> Str {
   [" ", "▁", "▂", "▃", "▄", "▅", "▆", "▇", "█"][eighths.clamp(0, 8)]
 }
 
-fn draw_hook(edit frame: Frame, night: Night, hook: Hook, is_chosen: Bool, is_lifted: Bool) {
+fn draw_hook(
+  edit frame: Frame,
+  night: Night,
+  hook: Hook,
+  is_chosen: Bool,
+  is_lifted: Bool,
+  palette: ColorSupport,
+) {
   bay = bay_of(hook)
   (left, top) = (left_of(bay) + 1 + hook % 2 * (sprite_width + 1), top_of(bay) + 1)
-  background = glow(night, bay)
+  background = glow(night, bay, palette)
   var label = if is_chosen { " here " } else { "" }, label_color = pale
   if night.room.hooks[hook] is some(item) {
     sprites.draw_item(edit frame, left, top, item, background)
@@ -219,13 +230,13 @@ fn draw_gale(edit frame: Frame, night: Night, vent: Vent) {
 }
 
 // Water falls in the gaps beside a bay's hooks: the nearest if the vent is ajar, or else all three.
-fn draw_spray(edit frame: Frame, night: Night, vent: Vent) {
+fn draw_spray(edit frame: Frame, night: Night, vent: Vent, palette: ColorSupport) {
   (bay, is_wide) = (vent.bay, night.room.vents.opening(vent) is :wide)
   nearest = if vent is :window { left_of(bay) } else { middle_of(bay) }
   for column in [left_of(bay), middle_of(bay), left_of(bay) + bay_width - 1] {
     for row in top_of(bay) + 1..top_of(bay) + bay_height {
       if (is_wide or column == nearest) and (row - night.time).floor_mod(3) != 0 {
-        frame.put(column, row, "\\", ink((130, 190, 255), glow(night, bay)))
+        frame.put(column, row, "\\", ink((130, 190, 255), glow(night, bay, palette)))
       }
     }
   }

@@ -12,9 +12,14 @@ fn sleety_night() -> Night {
   Night(Evening { weather: :sleet, walkers }, 20)
 }
 
-fn picture(night: Night, cursor: Hook = 0, lifted: Hook? = none) -> Frame {
+fn picture(
+  night: Night,
+  cursor: Hook = 0,
+  lifted: Hook? = none,
+  palette: ColorSupport = :true_color,
+) -> Frame {
   var frame = Frame.new((width, height))
-  draw(edit frame, night, cursor, lifted)
+  draw(edit frame, night, cursor, lifted, palette)
   frame
 }
 
@@ -138,7 +143,7 @@ fn drawn_in_bays(
   cursor: Hook = 0,
   lifted: Hook? = none,
 ) -> List<Cell> {
-  frame = shown_in(palette, picture(night, cursor, lifted))
+  frame = shown_in(palette, picture(night, cursor, lifted, palette))
   cells_in(frame, 2, 2, 75, 10).filter(cell => cell.mark != ' ')
 }
 
@@ -215,7 +220,7 @@ test "every cell of a sodden thing has another colour than when it's dry" {
   frames = [0, 1000].map(wetness => {
     var night = busy_night(wetness, 100)
     for bay in Bay.all { set_rail(edit night, bay, celsius * degree) }
-    shown_in(palette, picture(night))
+    shown_in(palette, picture(night, palette: palette))
   })
 
   for hook in 0..gear.Kind.all.size {
@@ -226,4 +231,16 @@ test "every cell of a sodden thing has another colour than when it's dry" {
       expect cell.mark == ' ' or cell.style.color != sodden[at].style.color
     }
   }
+}
+
+test "in full colour, a bay is blue when it's cold, and reddens as it warms" {
+  var night = sleety_night(), redness = List<Int>()
+  for celsius in [-5, 14, 22, 35, 50] {
+    set_rail(edit night, :window_high, celsius * degree)
+    :rgb(red, _, blue) =
+      cells_in(picture(night), 2, 2, 1, 1)[0].style.background else panic("the bay has no tint")
+    redness.push(Int(red) - blue)
+  }
+
+  expect redness[0] < 0 < redness[4] and redness.is_sorted() and Set.of(redness).size == 5
 }

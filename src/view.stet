@@ -1,4 +1,5 @@
 // What the screen shows, and what each key does.
+import colors { ColorSupport }
 import extra/term_ui as ui
 import extra/tui { Key, Style }
 import ./account { Account }
@@ -12,13 +13,13 @@ import ./scene
 const rows = 24
 
 // This runs again after every key or timer, so the state changes only inside a handler.
-pub fn show(edit state: App) {
+pub fn show(edit state: App, palette: ColorSupport) {
   ui.with_size((screen_columns, screen_rows) => {
     if screen_columns < scene.width or screen_rows < rows {
       too_small(edit state)
     } else {
       margins = (Size((screen_columns - scene.width) / 2), Size((screen_rows - rows) / 2))
-      ui.column(height: :fill, padding: margins, () => game(edit state))
+      ui.column(height: :fill, padding: margins, () => game(edit state, palette))
     }
   })
 }
@@ -36,10 +37,10 @@ fn too_small(edit state: App) {
   }
 }
 
-fn game(edit state: App) {
+fn game(edit state: App, palette: ColorSupport) {
   match state.stage {
     :evening => pages.evening_page(state.week)
-    :night => night_screen(state)
+    :night => night_screen(state, palette)
     :guest_book => pages.guest_book_page(state.week)
     :week_end => pages.week_end_page(state.week)
   }
@@ -151,11 +152,11 @@ fn page_key(stage: app.Stage) -> Key {
   if stage is :guest_book { :char('n') } else { :enter }
 }
 
-fn night_screen(state: App) {
+fn night_screen(state: App, palette: ColorSupport) {
   header(state)
   ui.canvas(
     height: :fixed(scene.height),
-    (edit frame) => scene.draw(edit frame, state.night(), state.cursor, state.lifted),
+    (edit frame) => scene.draw(edit frame, state.night(), state.cursor, state.lifted, palette),
   )
   panels.show(state.night(), state.cursor)
   ui.label(Account.of(state.night().room).line(), style: Style { color: :cyan })

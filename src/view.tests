@@ -30,7 +30,9 @@ fn Game.on_evening(evening: Evening) -> Game {
 // Returns the screen after these keys.
 fn Game.press(edit self, keys: Str) -> Text {
   @session.send_keys(keys, uses_alt: false)
-  @session.render((edit provider) => with ui.View = edit provider { show(edit @state) }).text()
+  @session
+    .render((edit provider) => with ui.View = edit provider { show(edit @state, :true_color) })
+    .text()
 }
 
 fn Game.wait(edit self, time: Duration) -> Text {
