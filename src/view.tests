@@ -143,6 +143,19 @@ test "a creak asks only for a move while a rail is cool" {
   expect screen.lines()[22].trim() == "19:32  A creak from Fay's leather boots. It's too hot there!"
 }
 
+test "hot boots that creak on a cool hook are said to be cooling there" {
+  (bay, notice) = each(
+    (Bay.window_low, "19:34  A creak from Fay's leather boots. Still hot, but cooling there."),
+    (Bay.window_high, "19:33  A creak from Fay's leather boots. It's too hot there!"),
+  )
+  var game = Game(seed: 3)
+  _ = game.press("ff")
+  game.run_to(19, 25)
+  game.swap(left_hook(:right_low), left_hook(bay))
+  expect notice_on(game.run_until_stopped()) == notice
+  expect game.state.is_paused and game.state.notice.is_warning
+}
+
 test "a creak asks for the vents when no rail is cool, and they and a move save the boots" {
   var game = Game(seed: 3)
   (by_window, over_stove) = (left_hook(:window_low), left_hook(:over_stove))
