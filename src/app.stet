@@ -149,7 +149,7 @@ pub fn App.pass_minute(edit self) {
   // What stops the clock is told first, since there may not be room for it all.
   told = events.sorted_by(event => not needs_keeper(@night(), event))
   if needs_keeper(@night(), told[0]) { @is_paused = true }
-  is_warning = events.any(event => event is :creaked(_) | :cracked(_) | :fire_went_out)
+  is_warning = events.any(event => event is :creaked(_, _) | :cracked(_) | :fire_went_out)
   @announce(news(@night(), told), is_warning)
 }
 
@@ -160,7 +160,7 @@ fn App.announce(edit self, text: Str, is_warning: Bool) {
 // The clock stops for whatever the keeper can still do something about.
 fn needs_keeper(night: Night, event: Event) -> Bool {
   match event {
-    :arrived(_) | :creaked(_) | :gale_moved(_) => true
+    :arrived(_) | :creaked(_, _) | :gale_moved(_) => true
     :fire_went_out => night.room.stove.logs > 0
     :left(_) | :cracked(_) => false
   }
@@ -186,7 +186,7 @@ fn news(night: Night, events: [Event]) -> Text {
   claim result.char_count() <= 73
 
   // No other news crowds out the call for the vents, and it's never added without need.
-  spec is_called_for = events.any(event => event is :creaked(_)) and needs_vents(night.room)
+  spec is_called_for = events.any(event => event is :creaked(_, _)) and needs_vents(night.room)
   claim if is_called_for { result.contains("Open the vents!") }
   claim if result.ends_with("Open the vents!") { is_called_for }
 
@@ -194,7 +194,7 @@ fn news(night: Night, events: [Event]) -> Text {
   if in_full.char_count() <= news_width { return in_full }
 
   mentions = events.map(event => mention(night, event))
-  has_creak = events.any(event => event is :creaked(_))
+  has_creak = events.any(event => event is :creaked(_, _))
   advice = if has_creak and needs_vents(night.room) { " Open the vents!" } else { "" }
   var line = mentions.join(" ") + advice, untold = 0
   while line.char_count() > news_width {
@@ -213,16 +213,23 @@ fn news(night: Night, events: [Event]) -> Text {
 
 fn describe(night: Night, event: Event) -> Text {
   // These, and the claims of `mention`, settle how a joined line of news ends.
-  claim result.ends_with("vents!") == (event is :creaked(_) and needs_vents(night.room))
+  claim result.ends_with("vents!") == (event is :creaked(_, _) and needs_vents(night.room))
   claim result.size >= "vents!".size
+
+  // A creak never sends the keeper away from a cool rail, or soothes them about a hot one.
+  claim if event is :creaked(_, hook) {
+    is_cool = night.room.warmth_at(bay_of(hook)) / 1000 < 30
+    result.ends_with("Still hot, but cooling there.") == is_cool
+      and result.ends_with("It's too hot there!") == (not is_cool and not needs_vents(night.room))
+  }
 
   match event {
     :arrived(walker) => "{walker.name} comes in dripping, and will leave at {clock(walker.leaves)}."
     :left(departure) =>
       "{departure.walker.name} sets off: {guest_book.star_row(guest_book.entry(departure).stars)}"
-    :creaked(item) if needs_vents(night.room) =>
+    :creaked(item, _) if needs_vents(night.room) =>
       "A creak from {title_of(night, item)}. No hook is cool. Open the vents!"
-    :creaked(item) => "A creak from {title_of(night, item)}. It's too hot there!"
+    :creaked(item, _) => "A creak from {title_of(night, item)}. It's too hot there!"
     :cracked(item) => "Crack! That was {title_of(night, item)}."
     :fire_went_out => "The fire has gone out."
     :gale_moved(vent) => gale_notice(vent)
@@ -236,7 +243,7 @@ fn mention(night: Night, event: Event) -> Text {
   match event {
     :arrived(walker) => "{walker.name} is in."
     :left(departure) => "{departure.walker.name} sets off."
-    :creaked(item) => "{night.owner_of(item).name}'s {item.kind.shape} creaked!"
+    :creaked(item, _) => "{night.owner_of(item).name}'s {item.kind.shape} creaked!"
     :cracked(item) => "{night.owner_of(item).name}'s {item.kind.shape} cracked!"
     :fire_went_out => "The fire is out."
     :gale_moved(vent) => gale_notice(vent)

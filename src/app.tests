@@ -2,6 +2,7 @@ import random
 import ./evening { Evening, Walker, Weather, at_time, max_party }
 import ./gale { Gale }
 import ./gear { Kind }
+import ./night { set_rail }
 
 fn App.at_night(seed: Int) -> App {
   var state = App(seed)
@@ -199,12 +200,35 @@ fn night_warmed_to(degrees: Int) -> Night {
 
 fn boots_of(owner: Size) -> Item { Item.new(:leather_boots, owner, 850, 40_000) }
 
+fn creak_of(owner: Size, bay: Bay = :over_stove) -> Event {
+  :creaked(boots_of(owner), 2 * Int(bay))
+}
+
+test "a creak's advice goes by its own rail, from a reading of 30°" {
+  (own, other, advice) = each(
+    (29_900, 30_000, "Still hot, but cooling there."),
+    (29_999, 29_000, "Still hot, but cooling there."),
+    (30_000, 29_900, "It's too hot there!"),
+    (30_000, 30_000, "No hook is cool. Open the vents!"),
+  )
+  var night = night_warmed_to(30)
+  for bay in Bay.all { set_rail(edit night, bay, 30_000) }
+  set_rail(edit night, :door_low, own)
+  set_rail(edit night, :window_low, other)
+  expect news(night, [creak_of(0, :door_low)]) == "A creak from Jon's leather boots. {advice}"
+}
+
+test "told briefly, a creak on a cool rail has the same words as any other" {
+  expect news(night_warmed_to(29), [creak_of(0, :window_low), creak_of(1)])
+    == "Jon's boots creaked! Fay's boots creaked!"
+}
+
 test "a brief line asks for the vents once, if no rail is under 30° and a vent isn't wide" {
   (degrees, roof_turns, window_turns) = (each(29, 30), each(0..=2), each(0..=2))
   var night = night_warmed_to(degrees)
   for _ in 0..roof_turns { night.turn_vent(:roof) }
   for _ in 0..window_turns { night.turn_vent(:window) }
-  line = news(night, [:creaked(boots_of(0)), :creaked(boots_of(1))])
+  line = news(night, [creak_of(0), creak_of(1)])
   if degrees == 29 or (roof_turns, window_turns) == (2, 2) {
     expect line == "Jon's boots creaked! Fay's boots creaked!"
   } else {
@@ -213,7 +237,7 @@ test "a brief line asks for the vents once, if no rail is under 30° and a vent 
 }
 
 test "the call for the vents comes after the count, and more is counted to make room for it" {
-  creaks = List.filled_by(4, owner => Event.creaked(boots_of(owner)))
+  creaks = List.filled_by(4, owner => creak_of(owner))
   expect news(night_warmed_to(29), creaks)
     == "Jon's boots creaked! Fay's boots creaked! Ada's boots creaked! +1 more"
   expect news(night_warmed_to(30), creaks)
@@ -223,7 +247,7 @@ test "the call for the vents comes after the count, and more is counted to make 
 }
 
 test "there's room to call for the vents, even if every hook creaks as the fire goes out" {
-  creaks = List.filled_by(hook_count, hook => Event.creaked(boots_of(hook % max_party)))
+  creaks = List.filled_by(hook_count, hook => creak_of(hook % max_party))
   expect news(night_warmed_to(30), [Event.fire_went_out] + creaks)
     == "The fire is out. Jon's boots creaked! +17 more Open the vents!"
 }
@@ -266,13 +290,46 @@ test "however a night is kept, a notice fits, and asks for the vents just when a
   }
 }
 
+// The hooks whose leather came a quarter of the way to cracking between these two minutes.
+fn creaking_hooks(before: Room, after: Room) -> List<Int> {
+  List.filled_by(hook_count, hook => hook).filter(hook => {
+    (before.hooks[hook]?.strain_percent() else 0)
+      < 25
+      <= (after.hooks[hook]?.strain_percent() else 0)
+  })
+}
+
+test "wherever leather is moved before it creaks, the advice agrees with that rail" (
+  seed: u32,
+  weather: Weather,
+) {
+  var rng = random.new(seed), state = App.at_night(seed)
+  state.week.tonight = Night(Evening(edit rng, weather, max_party), 20)
+  for _ in 0..each(0..=2) { state.week.tonight.turn_vent(:window) }
+  while state.stage is :night {
+    state.feed_stove()  // Even if it's refused, this replaces the last minute's notice.
+    if state.night().room.hooks.find_where(hung => hung?.strain_percent() == 24) is some(hook) {
+      state.week.tonight.swap(hook, rng.below(hook_count))
+    }
+
+    before = copy state.night().room
+    state.pass_minute()
+    (room, text) = (state.night().room, state.notice.text)
+    if not text.contains("A creak from") { continue }
+    [hook] = creaking_hooks(before, room) else panic("there's room to tell just one in full")
+    reading = room.warmth_at(Bay.all[hook / 2]) / 1000
+    expect text.contains("Still hot, but cooling there.") == (reading < 30)
+    expect reading >= 30 or not text.contains("too hot")
+  }
+}
+
 test "the gale's notice is first and whole, and a creak still calls for the vents" {
-  (gale, creak) = (Event.gale_moved(:roof), Event.creaked(boots_of(0)))
+  (gale, creak) = (Event.gale_moved(:roof), creak_of(0))
   expect news(night_warmed_to(29), [gale, creak])
     == "The gale is on the roof vent. Jon's boots creaked!"
   expect news(night_warmed_to(30), [gale, creak])
     == "The gale is on the roof vent. Jon's boots creaked! Open the vents!"
-  expect news(night_warmed_to(30), [gale, creak, Event.creaked(boots_of(1))])
+  expect news(night_warmed_to(30), [gale, creak, creak_of(1)])
     == "The gale is on the roof vent. +2 more Open the vents!"
 }
 

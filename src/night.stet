@@ -13,7 +13,7 @@ pub data Departure { walker: Walker, gear: List<Item>, hearth_air: Air, puddles:
 pub type Event =
   | arrived(Walker)
   | left(Departure)
-  | creaked(Item)
+  | creaked(Item, Hook)
   | cracked(Item)
   | fire_went_out
   | gale_moved(Vent?)  // It's on this vent now, or else it has dropped.
@@ -160,7 +160,7 @@ pub fn Night.pass_minute(edit self) -> List<Event> {
 
   claim every hook in 0..hook_count {
     if passes_a_quarter((old @room).hooks[hook], @room.hooks[hook]) {
-      result.any(event => event is :creaked(_))
+      result.any(event => event is :creaked(_, _))
     }
   }
 
@@ -187,7 +187,7 @@ fn noises(before: Room, after: Room) -> List<Event> {
     if passes_a_quarter(before.hooks[hook], after.hooks[hook])
         and after.hooks[hook] is some(item)
         and not item.is_cracked() {
-      result.has(:creaked(item))
+      result.has(:creaked(item, hook))
     }
   }
 
@@ -199,7 +199,7 @@ fn noises(before: Room, after: Room) -> List<Event> {
     if item.is_cracked() and not was.is_cracked() {
       events.push(:cracked(item))
     } else if was.strain_percent() < creaking_percent <= item.strain_percent() {
-      events.push(:creaked(item))
+      events.push(:creaked(item, hook))
     }
   }
 

@@ -33,7 +33,7 @@ test "boots over a roaring stove creak in time to be saved, and then crack once"
   while not night.is_over() {
     night.feed_stove() catch _ {}
     for event in night.pass_minute() {
-      if event is :creaked(_) { creaks.push(night.time) }
+      if event is :creaked(_, _) { creaks.push(night.time) }
       if event is :cracked(_) { cracks.push(night.time) }
     }
   }
