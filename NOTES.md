@@ -28,6 +28,7 @@
 13. A shake moves water only from the outside of the thing that I shake, and only into its bay's air.
 14. Nothing is shaken twice in less than 30 minutes, however I move it.
 15. In 16 colours or more, nothing in a bay is drawn in the colour that's behind it.
+16. A creak never calls a rail that reads under 30° too hot.
 
 ## Other rules
 - A game is one week of seven nights, and nothing is saved.
@@ -83,6 +84,8 @@
 - When a creak calls for the vents, "No hook is cool. Open the vents!" takes the place of "It's too
   hot there!" Told briefly, the line ends with "Open the vents!", once, after any count. Room is
   kept for it, so more of the news is counted if need be.
+- When a creaking thing's own rail reads under 30°, "Still hot, but cooling there." takes the place
+  of "It's too hot there!" It's red and stops the clock like any creak, and is the same told briefly.
 - The help has a second page, about gales and shaking. Space turns from either page to the other.
 - Quitting asks first while a week is under way. Ctrl-C doesn't ask.
 - Another week, after the last page, uses the next seed.

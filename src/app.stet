@@ -218,9 +218,13 @@ fn describe(night: Night, event: Event) -> Text {
 
   // A creak never sends the keeper away from a cool rail, or soothes them about a hot one.
   claim if event is :creaked(_, hook) {
-    is_cool = night.room.warmth_at(bay_of(hook)) / 1000 < 30
-    result.ends_with("Still hot, but cooling there.") == is_cool
-      and result.ends_with("It's too hot there!") == (not is_cool and not needs_vents(night.room))
+    if night.room.warmth_at(bay_of(hook)) / 1000 < 30 {
+      result.ends_with("Still hot, but cooling there.")
+    } else if needs_vents(night.room) {
+      result.ends_with("No hook is cool. Open the vents!")
+    } else {
+      result.ends_with("It's too hot there!")
+    }
   }
 
   match event {
@@ -229,6 +233,8 @@ fn describe(night: Night, event: Event) -> Text {
       "{departure.walker.name} sets off: {guest_book.star_row(guest_book.entry(departure).stars)}"
     :creaked(item, _) if needs_vents(night.room) =>
       "A creak from {title_of(night, item)}. No hook is cool. Open the vents!"
+    :creaked(item, hook) if night.room.warmth_at(bay_of(hook)) < safe_for_leather =>
+      "A creak from {title_of(night, item)}. Still hot, but cooling there."
     :creaked(item, _) => "A creak from {title_of(night, item)}. It's too hot there!"
     :cracked(item) => "Crack! That was {title_of(night, item)}."
     :fire_went_out => "The fire has gone out."
