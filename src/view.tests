@@ -404,6 +404,19 @@ test "q asks on every page from the first night to the last morning, and not aft
   expect game.session.has_quit()
 }
 
+// A game at its first morning's guest book.
+fn Game.at_guest_book() -> Game {
+  var game = Game()
+  while game.state.stage is :night { game.state.pass_minute() }
+  game
+}
+
+test "one n too many after q leaves the guest book open" {
+  var game = Game.at_guest_book()
+  page = game.press("")
+  expect page.contains("The guest book: morning 1") and game.press("qnn") == page
+}
+
 fn notice_on(screen: Str) -> Text { screen.lines()[22].trim() }
 
 // The inspector's percents: outside, inside and, for leather, strain.
@@ -504,8 +517,7 @@ test "s does nothing on an empty hook, on the evening page or in a dialog" {
 }
 
 test "s does nothing in the guest book" {
-  var game = Game()
-  while game.state.stage is :night { game.state.pass_minute() }
+  var game = Game.at_guest_book()
   before = copy game.state
   expect game.press("s").contains("The guest book") and game.state == before
 }
