@@ -417,6 +417,33 @@ test "one n too many after q leaves the guest book open" {
   expect page.contains("The guest book: morning 1") and game.press("qnn") == page
 }
 
+// The keys are those that each screen really listens for, so this covers any that are added.
+test "no key that works the night or a dialog also closes the guest book" {
+  morning = Game.at_guest_book().state
+  var game = Game()
+  (is_morning, keys) = each(
+    (false, ""),
+    (false, " \r"),
+    (false, "?"),
+    (false, "? "),
+    (false, "q"),
+    (true, "?"),
+    (true, "? "),
+    (true, "q"),
+  )
+  if is_morning { game.state = morning }
+  _ = game.press(keys)
+  heard = game.session.active_events()
+  expect heard.has(:key(:escape, :plain))
+  for event in heard {
+    game.state = morning
+    _ = game.press("")
+    game.session.send_event(event)
+    _ = game.press("")
+    expect (event, game.state.stage) == (event, :guest_book)
+  }
+}
+
 fn notice_on(screen: Str) -> Text { screen.lines()[22].trim() }
 
 // The inspector's percents: outside, inside and, for leather, strain.
