@@ -29,6 +29,7 @@
 14. Nothing is shaken twice in less than 30 minutes, however I move it.
 15. In 16 colours or more, nothing in a bay is drawn in the colour that's behind it.
 16. A creak never calls a rail that reads under 30° too hot.
+17. No key that works the night, or closes a dialog, also closes the guest book.
 
 ## Other rules
 - A game is one week of seven nights, and nothing is saved.

@@ -34,7 +34,7 @@ It needs a UTF-8 terminal of at least 80 by 24, and looks best in colour.
 | `r`, `w` | Turn the roof vent or the window: shut, ajar, wide |
 | Space | Run or pause the night |
 | `1` `2` `3` | Run slow, steady or fast |
-| `n` | Close the guest book |
+| `c` | Close the guest book |
 | `?`, `q` | Help (Space turns its page), quit |
 
 A walker gives five stars, less one for each damp thing (16 to 40%), two for each wet one, three

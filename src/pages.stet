@@ -78,17 +78,20 @@ fn forecast(coming: Gale, weather: Weather) -> Text {
 pub fn guest_book_page(keeping: Week) {
   entries = keeping.page()
   earned = week.score(entries)
-  next = if keeping.is_last_night() { "end the week" } else { "next evening" }
-  page("The guest book: morning {keeping.night_number()}", "n {next}  ? help  q quit", () => {
-    for at, entry in entries {
-      entry_lines(entry, keeping.tonight.departures[at].walker.leaves)
-    }
+  page(
+    "The guest book: morning {keeping.night_number()}",
+    "c close the book  ? help  q quit",
+    () => {
+      for at, entry in entries {
+        entry_lines(entry, keeping.tonight.departures[at].walker.leaves)
+      }
 
-    ui.spacer()
-    logs = keeping.tonight.room.stove.logs.with_noun("log", "logs")
-    ui.label("{earned.stars} of {earned.possible} stars, and {logs} left.", style: starry)
-    ui.label(Account.of(keeping.tonight.room).line(), style: Style { color: :cyan })
-  })
+      ui.spacer()
+      logs = keeping.tonight.room.stove.logs.with_noun("log", "logs")
+      ui.label("{earned.stars} of {earned.possible} stars, and {logs} left.", style: starry)
+      ui.label(Account.of(keeping.tonight.room).line(), style: Style { color: :cyan })
+    },
+  )
 }
 
 // Three rows hold the longest entry, and six of them fit on the page.

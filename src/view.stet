@@ -147,9 +147,10 @@ fn quit_question(edit state: App) {
   if ui.is_pressed(:char('n')) or ui.is_pressed(:escape) { state.dialog = none }
 }
 
-// The guest book opens by itself, so a key that was meant for the racks mustn't close it.
+// The guest book opens by itself and closes for good, so a key that was meant for the racks or a
+// dialog mustn't close it.
 fn page_key(stage: app.Stage) -> Key {
-  if stage is :guest_book { :char('n') } else { :enter }
+  if stage is :guest_book { :char('c') } else { :enter }
 }
 
 fn night_screen(state: App, palette: ColorSupport) {

@@ -296,7 +296,8 @@ test "a whole week can be played, and nothing on any screen is cut off" {
     expect game.state.week.page()
       .all(entry => page.contains(entry.name) and page.contains(guest_book.star_row(entry.stars)))
     expect game.press("\r ") == page
-    _ = game.press("n")
+    expect page.lines()[23] == "c close the book  ? help  q quit"
+    _ = game.press("c")
   }
 
   expect game.press("").contains("{game.state.week.score().stars} of 145 stars")
@@ -364,7 +365,7 @@ test "the night waits while the terminal is too small, and is centred in a large
 
 test "any keys can be pressed at any time" (seed: Int, choices: List<(u8, u8)>) {
   var game = Game.at_start(seed)
-  keys = "\r\r\r hjklhjklssffrw123?qn{escape}".char_list()
+  keys = "\r\r\r hjklhjklssffrw123?qnc{escape}".char_list()
   for (key, minutes) in choices.first_items(40) {
     expect not game.press("{keys[key % keys.size]}").contains("…")
     for _ in 0..Int(minutes) {
@@ -415,6 +416,22 @@ test "one n too many after q leaves the guest book open" {
   var game = Game.at_guest_book()
   page = game.press("")
   expect page.contains("The guest book: morning 1") and game.press("qnn") == page
+}
+
+test "c closes the guest book, and a second does nothing" {
+  var game = Game.at_guest_book()
+  evening = game.press("c")
+  expect evening.contains("evening 2 of 7") and game.press("c") == evening
+}
+
+test "c does nothing in the night or in a dialog" {
+  var game = each(Game(), Game.at_guest_book())
+  _ = game.press(
+    if game.state.stage is :night { each("", "\r", "?", "? ", "q") } else { each("?", "? ", "q") }
+  )
+  before = copy game.state
+  _ = game.press("c")
+  expect game.state == before and not game.session.has_quit()
 }
 
 // The keys are those that each screen really listens for, so this covers any that are added.
