@@ -322,6 +322,16 @@ test "the help fits on the screen" {
   expect screen.contains("Leather cools slowly") and screen.contains("the vents as well as a move")
 }
 
+test "logs fed a minute before the end are gone next evening, as the help says" {
+  var game = Game(seed: 3)
+  game.run_to(6, 29)
+  _ = game.press("fff")
+  game.run_to(6, 30)
+  expect game.press("c").contains("You have 17 logs.")
+  expect game.press("?")
+    .contains("Logs left in the basket are kept for tomorrow. Those in the stove are not.")
+}
+
 test "the help shows how to turn to its page on gales, and back, and that fits too" {
   var game = Game()
   first = game.press("?")
