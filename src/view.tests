@@ -332,6 +332,26 @@ test "logs fed a minute before the end are gone next evening, as the help says" 
     .contains("Logs left in the basket are kept for tomorrow. Those in the stove are not.")
 }
 
+test "however late the stove is fed, the screens promise just the logs that are kept" (
+  minutes_to_go: List<u8>,
+) {
+  var game = Game(seed: 3)
+  while game.state.stage is :night {
+    if minutes_to_go.any(left => game.state.night().time + left == at_time(6, 29)) {
+      game.state.feed_stove()
+    }
+
+    game.state.pass_minute()
+  }
+
+  basket = game.state.night().room.stove.logs
+  expect game.press("").contains("and {basket.with_noun("log", "logs")} left.")
+  expect game.press("c").contains("You have {basket + 10} logs.")
+  expect game.state.night().room.stove.fuel == 1000
+  promises = (game.press("?") + game.press(" ")).lines().filter(row => row.contains("tomorrow"))
+  expect not promises.is_empty() and promises.all(row => row.contains("in the basket"))
+}
+
 test "the help shows how to turn to its page on gales, and back, and that fits too" {
   var game = Game()
   first = game.press("?")
