@@ -84,7 +84,7 @@ const help = """
   Warm air takes up water until it's full. Then nothing dries, and water
   settles on the window, the stone wall and any gear that's cold. Vents let
   water out, and heat with it. Two together make a through draught.
-  Logs that you don't burn are kept for tomorrow.
+  Logs left in the basket are kept for tomorrow. Those in the stove are not.
 
   Thick things dry outside first, and only warmth and time reach the inside.
   Leather is brown. Over 30° it strains (!) while it's wet inside, and in

@@ -7,7 +7,7 @@ import ./night { Night }
 
 pub const party_sizes = [2, 3, 4, 4, 5, 5, 6]
 
-// The porter brings this many logs each day, and what's left from last night is kept.
+// The porter brings this many logs each day, and what's left in the basket is kept.
 pub const daily_logs = 10
 
 pub type Week {
