@@ -189,6 +189,20 @@ test "when two things creak in one minute, both are named" {
   expect not notice.contains("…")
 }
 
+test "the clock runs on if boots creak as their owner walks off in them" {
+  var game = Game(seed: 112)
+  _ = game.press("rrww")
+  game.run_to(4, 0)
+  while game.state.night().time < at_time(7) {
+    for _ in 0..3 { game.state.feed_stove() }
+    game.state.is_paused = false
+    game.state.pass_minute()
+  }
+
+  expect notice_on(game.press("")) == "07:00  Hal sets off: ★★★☆☆"
+  expect not game.state.notice.is_warning and not game.state.is_paused
+}
+
 test "when five walkers leave in one minute, all are named" {
   ada = Walker { name: "Ada", arrives: 0, leaves: 700, gear: [], wetness: 0 }
   early = ["Ben", "Cai", "Dov", "Eva", "Fay"].map(name => Walker { ..ada, name, leaves: 1 })
