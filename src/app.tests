@@ -29,10 +29,9 @@ test stops_for_dead_fire {
   10 => true
 }
 
-fn creaks_next(before: Room) -> Bool {
-  var after = copy before
-  after.pass_minute()
-  List.filled_by(hook_count, hook => hook).any(hook => {
+// The hooks whose leather came a quarter of the way to cracking between these two minutes.
+fn creaking_hooks(before: Room, after: Room) -> List<Int> {
+  List.filled_by(hook_count, hook => hook).filter(hook => {
     (before.hooks[hook]?.strain_percent() else 0)
       < 25
       <= (after.hooks[hook]?.strain_percent() else 0)
@@ -56,11 +55,12 @@ test "the clock stops for an arrival, a creak, a fire to relight or the gale, an
     state.pass_minute()
     night = state.night()
     is_arrival = night.evening.walkers.any(walker => walker.arrives == night.time)
+    is_creak = not creaking_hooks(before, night.room).is_empty()
     is_dead = before.stove.fuel > 0 and night.room.stove.fuel == 0
     is_gale_due = night.evening.gale is some(gale) and night.time - gale.begins is 0 | 120 | 240
     expect state.notice.text.starts_with("{clock(night.time)}  The gale ") == is_gale_due
     expect state.is_paused
-      == (is_arrival or is_gale_due or creaks_next(before) or (is_dead and before.stove.logs > 0))
+      == (is_arrival or is_gale_due or is_creak or (is_dead and before.stove.logs > 0))
     expect (state.stage is :guest_book)
       == night.evening.walkers.all(walker => walker.leaves <= night.time)
   }
@@ -124,6 +124,7 @@ fn hot_night(walkers: List<Walker>, is_done: fn(Night) -> Bool) -> App {
 
   while not is_done(state.night()) {
     state.feed_stove()
+    state.is_paused = false
     state.pass_minute()
   }
 
@@ -177,6 +178,58 @@ test "however much happens in a minute, the notice fits, and tells or counts it 
   expect if untold == 0 { not text.contains("more") } else { text.ends_with(" +{untold} more") }
   expect creaks.all(subject => text.contains(subject))
   expect subjects.size - untold >= min(subjects.size, 3)
+}
+
+// Hal leaves in the minute that this trouble comes to the first boots over the stove. Lev stays.
+fn as_hal_leaves(trouble: Trouble, hals: List<Kind>, levs: List<Kind>) -> App {
+  hal = Walker { name: "Hal", arrives: 0, leaves: 800, gear: hals, wetness: 850 }
+  lev = Walker { ..hal, name: "Lev", gear: levs }
+  owner = if hals.is_empty() { 1 } else { 0 }
+  time = hot_night([hal, lev], night => has_happened(trouble, night.room, owner)).night().time
+  hot_night([Walker { ..hal, leaves: time }, lev], night => night.time == time)
+}
+
+test "as a walker leaves, the creak of one who stays is told first, and theirs isn't counted" {
+  has_boots = each(false, true)
+  state = as_hal_leaves(:creak, if has_boots { [:leather_boots] } else { [] }, [:leather_boots])
+  stars = if has_boots { "★★★☆☆" } else { "★★★★★" }
+  expect state.night().departures[0].gear.all(item => item.strain_percent() >= 25)
+  expect state.notice.text[7..]
+    == "A creak from Lev's leather boots. It's too hot there! Hal sets off: {stars}"
+  expect state.notice.is_warning and state.is_paused
+}
+
+test "a crack in the minute that its owner leaves is told in red, and the clock runs on" {
+  state = as_hal_leaves(:crack, [:leather_boots], [])
+  expect state.notice.text[7..] == "Crack! That was Hal's leather boots. Hal sets off: ★☆☆☆☆"
+  expect state.notice.is_warning and not state.is_paused
+}
+
+test "whoever leaves in the minute that their leather creaks, it isn't news" (
+  seed: u32,
+  weather: Weather,
+) {
+  var rng = random.new(seed)
+  party = Evening(edit rng, weather, max_party).walkers
+  staying = hot_night(
+    party,
+    night => night.is_over() or night.room.hooks.any(hung => (hung?.strain_percent() else 0) >= 25),
+  )
+  time = staying.night().time
+  if staying.night().is_over() { return }
+  expect staying.notice.text.contains("creak")
+
+  var walkers = copy party
+  for owner in 0..max_party {
+    if staying.night().room.gear_of(owner).any(item => item.strain_percent() >= 25) {
+      walkers[owner].leaves = time
+    }
+  }
+
+  state = hot_night(walkers, night => night.time == time)
+  expect not ["creak", "more", "vents"].any(word => state.notice.text.contains(word))
+  expect state.notice.is_warning == state.notice.text.contains("fire")
+  expect state.is_paused == walkers.any(walker => walker.arrives == time)
 }
 
 // What the coolest hook's rail reads.
@@ -275,11 +328,11 @@ test "however a night is kept, a notice fits, and asks for the vents just when a
 
     if rng.chance(turning) { state.week.tonight.turn_vent(Vent.all[rng.below(2)]) }
 
-    creaks = creaks_next(state.night().room)
+    before = copy state.night().room
     state.pass_minute()
     (room, text) = (state.night().room, state.notice.text)
     expect text.char_count() <= 80
-    if creaks
+    if not creaking_hooks(before, room).is_empty()
         and coolest_rail(room) >= 30
         and (room.vents.roof, room.vents.window) != (:wide, :wide) {
       expect text.ends_with(" Open the vents!") and text.count("vents") == 1
@@ -288,15 +341,6 @@ test "however a night is kept, a notice fits, and asks for the vents just when a
       expect not text.contains("vents")
     }
   }
-}
-
-// The hooks whose leather came a quarter of the way to cracking between these two minutes.
-fn creaking_hooks(before: Room, after: Room) -> List<Int> {
-  List.filled_by(hook_count, hook => hook).filter(hook => {
-    (before.hooks[hook]?.strain_percent() else 0)
-      < 25
-      <= (after.hooks[hook]?.strain_percent() else 0)
-  })
 }
 
 test "wherever leather is moved before it creaks, the advice agrees with that rail" (

@@ -164,6 +164,11 @@ pub fn Night.pass_minute(edit self) -> List<Event> {
     }
   }
 
+  // A creak is only ever from a thing that's still there to be moved, on the hook that it names.
+  claim every event in result {
+    if event is :creaked(item, hook) { @room.hooks[hook] == item }
+  }
+
   before = @room
   @room.pass_minute()
   @time += 1
