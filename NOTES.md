@@ -28,7 +28,8 @@
 13. A shake moves water only from the outside of the thing that I shake, and only into its bay's air.
 14. Nothing is shaken twice in less than 30 minutes, however I move it.
 15. In 16 colours or more, nothing in a bay is drawn in the colour that's behind it.
-16. A creak never calls a rail that reads under 30° too hot.
+16. A creak is told only of a thing that's still on the racks, and never calls a rail that reads
+    under 30° too hot.
 17. No key that works the night, or closes a dialog, also closes the guest book.
 
 ## Other rules
@@ -78,6 +79,8 @@
 - The clock stops when a walker arrives, when leather is a quarter of the way to cracking, when the
   fire goes out with logs left, and when a gale begins, turns or drops. It also waits for a dialog,
   or a terminal that's too small.
+- A creak from a thing that leaves in that same minute isn't news. It's neither told nor counted, and
+  doesn't stop the clock, redden the notice or call for the vents. A crack in that minute is told.
 - A minute's news takes one line. If it's too long it's told briefly, beginning with what stopped
   the clock, and whatever still doesn't fit is counted, as in "+2 more".
 - A gale's notice comes first in its minute's news, in the same words in full or briefly, even if a

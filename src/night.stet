@@ -173,7 +173,11 @@ pub fn Night.pass_minute(edit self) -> List<Event> {
   @room.pass_minute()
   @time += 1
   @room.set_gust(@evening.gust_at(@time))
-  noises(before, @room) + use_door(edit @room, edit @departures, @evening.walkers, @time)
+
+  // A crack costs stars even as its owner leaves, but a creak matters only for what stays behind.
+  heard = noises(before, @room)
+  at_door = use_door(edit @room, edit @departures, @evening.walkers, @time)
+  heard + creaks(before, @room) + at_door
 }
 
 spec fn stays(hung: Item?, walkers: [Walker], time: Int) -> Bool {
@@ -188,22 +192,31 @@ pub spec fn passes_a_quarter(earlier: Item?, later: Item?) -> Bool {
 fn noises(before: Room, after: Room) -> List<Event> {
   claim result.has(:fire_went_out) == (before.stove.fuel > 0 and after.stove.fuel == 0)
   claim if after.gust != before.gust { result.first() == :gale_moved(after.gust?.vent) }
-  claim every hook in 0..hook_count {
-    if passes_a_quarter(before.hooks[hook], after.hooks[hook])
-        and after.hooks[hook] is some(item)
-        and not item.is_cracked() {
-      result.has(:creaked(item, hook))
-    }
-  }
+  claim every event in result { event is not :creaked(_, _) }
 
   var events = List<Event>()
   if after.gust != before.gust { events.push(:gale_moved(after.gust?.vent)) }
   if before.stove.fuel > 0 and after.stove.fuel == 0 { events.push(:fire_went_out) }
   for hook in 0..hook_count {
     (some(was), some(item)) = (before.hooks[hook], after.hooks[hook]) else continue
-    if item.is_cracked() and not was.is_cracked() {
-      events.push(:cracked(item))
-    } else if was.strain_percent() < creaking_percent <= item.strain_percent() {
+    if item.is_cracked() and not was.is_cracked() { events.push(:cracked(item)) }
+  }
+
+  events
+}
+
+fn creaks(before: Room, after: Room) -> List<Event> {
+  claim every event in result { event is :creaked(item, hook) and after.hooks[hook] == item }
+  claim every hook in 0..hook_count {
+    if passes_a_quarter(before.hooks[hook], after.hooks[hook]) and after.hooks[hook] is some(item) {
+      result.has(:creaked(item, hook))
+    }
+  }
+
+  var events = List<Event>()
+  for hook in 0..hook_count {
+    (some(was), some(item)) = (before.hooks[hook], after.hooks[hook]) else continue
+    if was.strain_percent() < creaking_percent <= item.strain_percent() {
       events.push(:creaked(item, hook))
     }
   }
@@ -235,7 +248,7 @@ fn use_door(
     if stays((old room).hooks[hook], walkers, time) { room.hooks[hook] == (old room).hooks[hook] }
   }
 
-  claim not result.has(:fire_went_out)
+  claim every event in result { event is :arrived(_) | :left(_) }
   claim every walker in walkers {
     if walker.arrives == time { result.has(:arrived(walker)) }
   }
