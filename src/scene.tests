@@ -244,3 +244,13 @@ test "in full colour, a bay is blue when it's cold, and reddens as it warms" {
 
   expect redness[0] < 0 < redness[4] and redness.is_sorted() and Set.of(redness).size == 5
 }
+
+test "the weather shows against the sky, from night into dawn" {
+  var night = Night(Evening { weather: :fog, walkers: [] }, 0)
+  palette = each(palettes)
+  while night.time < at_time(8) {
+    night.stoke_for(20, below_fuel: 0)
+    sky = cells_in(shown_in(palette, picture(night, palette: palette)), 0, sky_row, width, 1)
+    expect sky.any(cell => cell.mark == '░') and sky.all(cell => cell.mark == ' ' or cell.shows())
+  }
+}
