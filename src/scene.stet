@@ -97,7 +97,7 @@ fn draw_sky(edit frame: Frame, night: Night) {
   (mark, percent) = falling(night.evening.weather)
   for column in 0..width {
     is_marked = speckle(column + night.time / 3, 0) < percent
-    frame.put(column, sky_row, if is_marked { mark } else { " " }, ink((140, 160, 195), sky))
+    frame.put(column, sky_row, if is_marked { mark } else { " " }, ink((150, 170, 210), sky))
   }
 
   smoke = "▒░░".char_list().first_items(night.room.stove.fuel.ceil_div(stove.log_weight))
