@@ -1,11 +1,8 @@
 # Notes
 
 ## Open questions
-- Is it right that a shake throws less than a tenth when its bay's air hasn't room for that much?
-  The ticket asks for a tenth, but rules 2 and 4 forbid overfilling the air, and rule 13 forbids
-  putting the rest in a puddle. So for now the rest stays on the thing.
-- Should a shake into full air have a notice of its own, or be spared the wait? For now it's like
-  any other under 1 g: "Hardly anything comes out of" even a sodden coat, and it waits 30 minutes.
+- Should rule 17 cover the week's last page too? Enter and `q` both close the help, and there one
+  more starts another week or quits, so that page is gone. For now the rule is for the guest book.
 
 ## Rules that must always hold
 1. Every gram that's brought in is in gear, air or puddles, or is recorded as vented outdoors.
@@ -54,7 +51,8 @@
   hold what I held. On an empty hook it does nothing.
 - A shake's notice gives the grams that really came out, rounded down, or says "Hardly anything"
   under 1 g, and isn't red. Every shake starts the 30 minutes, even one that throws nothing. Trying
-  sooner only brings a red notice of when they end, even if the owner will have left by then.
+  sooner only brings a red notice of when they end, even if the owner will have left by then. A
+  shake into full air is like any other under 1 g.
 - Ten logs come each day, and unburned ones in the basket are kept. The stove holds three, starts
   each night with one for free, and relights when it's fed.
 - Each evening the room starts aired and mopped, with its vents shut and a fresh account. What's
@@ -76,9 +74,9 @@
   a crack or straining leather outranks that.
 - A walker blames the gale for a thing that's uncracked but not dry, if it has taken 10 g or more
   from the gale. What ran off it doesn't count, and the gale's water isn't dew.
-- The clock stops when a walker arrives, when leather is a quarter of the way to cracking, when the
-  fire goes out with logs left, and when a gale begins, turns or drops. It also waits for a dialog,
-  or a terminal that's too small.
+- The clock stops when a walker arrives, when leather on the racks is a quarter of the way to
+  cracking, when the fire goes out with logs left, and when a gale begins, turns or drops. It also
+  waits for a dialog, or a terminal that's too small.
 - A creak from a thing that leaves in that same minute isn't news. It's neither told nor counted, and
   doesn't stop the clock, redden the notice or call for the vents. A crack in that minute is told.
 - A minute's news takes one line. If it's too long it's told briefly, beginning with what stopped

@@ -91,6 +91,9 @@ The numbers are those of the rules in NOTES.md. Each rule has the limits that ar
     vent makes it shorter or longer.
 
 These are proved too:
+- A creak comes only from a thing that's still on its hook once that minute's walkers have left.
+  Told in full, it ends "Still hot, but cooling there." if that hook's rail reads under 30°. If not,
+  it calls for the vents when they're needed, and otherwise ends "It's too hot there!" (rule 16)
 - The game pauses when a walker arrives, when leather on the racks gets a quarter of the way to
   cracking, when the fire goes out with a log left, and when a gale begins, turns or drops.
 - A log leaves the basket only when the stove is fed, which works whenever there's a log and room for
@@ -107,8 +110,8 @@ These are proved too:
   runs just one minute, and that the clock stands still while the game is paused.
 - **The screen.** The proofs cover how the water line, the stars, the news and the blame are worked
   out. It's only tested that the inspector is given the right thing, air and gale to judge, that the
-  news is of the right minute, and that the screen then shows each answer. The wording of remarks
-  and notices is only tested too, as are the grams and the time in a shake's notice.
+  news is of the right minute, and that the screen then shows each answer. Any other wording of
+  remarks and notices is only tested too, as are the grams and the time in a shake's notice.
 - **The steps of a minute.** Rules 2 to 4 and 11 are proved of single steps: the gale's water
   landing, gear drying, and water settling. That a minute warms, mixes and settles the air once each
   is only tested. Rules 1, 5 and 10 are proved of the whole minute. So are these: no air ends
@@ -127,13 +130,18 @@ These are proved too:
   it begins.
 - That nothing else pauses the game, that the clock waits for a dialog or a small terminal, and
   that quitting asks first.
+- That nothing in a bay has the colour that's behind it, in 16 colours, 256 or full colour (rule 15),
+  and that sodden gear has other colours than dry.
+- That no key of the night or a dialog also closes the guest book (rule 17).
+- That a crack is told even if its owner leaves in that minute.
 - The balance: a scripted keeper who's careful earns at least 85% of the stars over four sample
   weeks, and fewer if it neglects the racks or the stove. By heeding the gale it earns at least five
   points more than with any one setting of the vents. The figures are below.
 - The remarks in the guest book, the week's verdict, and the order of a minute's news.
 - The screens. The readings in the inspector, in the walkers' lines, on the rails and on the pages,
   and the puddles that are drawn, are compared with the game's own numbers, and the inspector's
-  outlook and the picture's blown water with what the next minute does. Most colours aren't tested.
+  outlook and the picture's blown water with what the next minute does. Most colours outside the
+  bays aren't tested.
 
 On seeds 1 to 4, the careful keeper earns 537 of 580 stars, or 92.6%, and never shakes a thing. With
 the vents left one way all week, it earns:

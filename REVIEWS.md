@@ -78,3 +78,6 @@ says otherwise, the keeper does nothing else.
     On the third, "Crack! That was Oda's leather coat." comes at 22:35, and Val's boots take its
     place at 22:36. A crack doesn't stop the clock, so at the steady speed it shows for a fifth of a
     second. The coat keeps its ╳. One crack followed another so in 9 of 1,369.
+
+## 2027-01-08, the owner's answers
+Points 3, 4, 6, 7 and 8 were faults, and are mended. Points 1, 2, 5, 9 and 10 stay as they are.
