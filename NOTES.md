@@ -1,11 +1,8 @@
 # Notes
 
-## Open questions
-- Should rule 17 cover the week's last page too? Enter and `q` both close the help, and there one
-  more starts another week or quits, so that page is gone. For now the rule is for the guest book.
-
 ## Rules that must always hold
-1. Every gram that's brought in is in gear, air or puddles, or is recorded as vented outdoors.
+1. Every gram that's brought in, a gale's too, is in gear, air or puddles, or is recorded as vented
+   outdoors.
 2. Nothing dries unless the air beside it has room for the water.
 3. The inside of a thing dries only by passing its water through the outside.
 4. Air never holds more than its warmth allows. What it can't hold ends up on something colder.
@@ -16,78 +13,83 @@
    earns me fewer.
 8. The inspector never blames full air while its own line reads under 70% full, and never blames
    the cold at 70% or more.
-9. A creak tells me to open the vents just when no rail reads under 30° and a vent isn't wide, and
-   its notice is never cut off.
+9. A creak is told only of a thing that's still on the racks, and its notice is never cut off. It
+   tells me to open the vents just when no rail reads under 30° and a vent isn't wide, and never
+   calls a rail that reads under 30° too hot.
 10. A gale blows water in only while it's wet and on an open vent: 1 g a minute if that's ajar, and
-    6 g if it's wide. Every gram is in the account.
-11. That water lands only on the outside of the things on that vent's two hooks, or in their puddle.
-12. The gale keeps to its forecast, and the clock stops each time that it changes.
-13. A shake moves water only from the outside of the thing that I shake, and only into its bay's air.
-14. Nothing is shaken twice in less than 30 minutes, however I move it.
-15. In 16 colours or more, nothing in a bay is drawn in the colour that's behind it.
-16. A creak is told only of a thing that's still on the racks, and never calls a rail that reads
-    under 30° too hot.
-17. No key that works the night, or closes a dialog, also closes the guest book.
+    6 g if it's wide. That water lands only on the outside of the things on that vent's two hooks,
+    or in their puddle.
+11. The gale keeps to its forecast, and the clock stops each time that it changes.
+12. A shake moves water only from the outside of the thing that I shake, and only into its bay's
+    air. Nothing is shaken twice in less than 30 minutes, however I move it.
+13. In 16 colours or more, nothing in a bay is drawn in the colour that's behind it.
+14. No key that works the night, or closes a dialog, also closes the guest book. This rule is for
+    the guest book alone, and not for the week's last page.
 
 ## Other rules
-- A game is one week of seven nights, and nothing is saved.
+
+### The week
+- A game is one week, and nothing is saved. On the week's last page, Enter starts another with the
+  next seed, and `q` quits at once.
+- Quitting asks first while a week is under way. Ctrl-C doesn't ask.
+- The nights have 2, 3, 4, 4, 5, 5 and 6 walkers. The first is drizzly, and each other kind of
+  weather comes once. The night air is as warm and as moist all night, even in a gale.
 - The hut opens at 18:00. Walkers arrive by 22:00 and leave between 04:00 and 08:00, and the night
   ends when the last has gone.
-- The nights have 2, 3, 4, 4, 5, 5 and 6 walkers. The first is drizzly, and each other kind of
-  weather comes once. The night air is as warm and as moist all night, gale or no gale.
-- Every night but the first has one gale. It begins on an hour or half hour from 21:00 to 00:00,
-  blows on one vent for two hours, then on the other for two, and drops. The seed chooses its start
-  and its first vent, and the evening page forecasts it. It's dry in hard frost and dry wind, and
-  otherwise wet.
 - The first walker of a night brings leather boots. In a party of four or more, the last comes in
   from 21:00 and leaves from 07:30.
+
+### The room
 - Walkers hang their own gear in the bays nearest the door that have a free hook, left hook first,
   whether or not that's safe for it.
 - Moving gear takes no time. A thing that's picked up stays on its hook until it's put down.
-- A shake throws a tenth of the water on a thing's outside, rounded down to a milligram, or as much
-  as its bay's air has room for if that's less. It takes no time, and neither stops nor starts the
-  clock. It leaves the thing's warmth and strain, and its counts of dew and the gale's water.
-- `s` shakes whatever is on the chosen hook, even if it's dry, cracked or picked up, and I still
-  hold what I held. On an empty hook it does nothing.
-- A shake's notice gives the grams that really came out, rounded down, or says "Hardly anything"
-  under 1 g, and isn't red. Every shake starts the 30 minutes, even one that throws nothing. Trying
-  sooner only brings a red notice of when they end, even if the owner will have left by then. A
-  shake into full air is like any other under 1 g.
 - Ten logs come each day, and unburned ones in the basket are kept. The stove holds three, starts
   each night with one for free, and relights when it's fed.
-- Each evening the room starts aired and mopped, with its vents shut and a fresh account. What's
-  brought in counts the evening's own air, and any water that comes in through a vent, a gale's too.
-- Water that leaves in a walker's gear counts as still being in gear, and is shown as "packed".
+- With both vents open, each moves half as much air again. A gale's doubling comes on top of that.
 - What condenses in a bay drips into the puddle in its own column, which only the low bay's air
   dries.
+- Each evening the room starts aired and mopped, with its vents shut and a fresh account. What's
+  brought in counts the evening's own air, and any water that comes in through a vent. Water that
+  leaves in a walker's gear counts as still being in gear, and is shown as "packed".
+
+### Gales
+- A gale begins on an hour or half hour from 21:00 to 00:00, and drops after four hours. The seed
+  chooses its start and its first vent. It's dry in hard frost and dry wind, and otherwise wet.
+- Its water lands before anything else in the minute, half on each hook under the roof vent, or on
+  each low one by the window. A thing takes its half until its outside is sodden. The rest, and an
+  empty hook's half, joins that column's puddle.
+- The controls, the picture and the inspector show the gale of the coming minute. So a gale from
+  22:00 is on the screen at 22:00, and first acts in the minute to 22:01. The inspector says "The
+  gale is blowing water onto it." even of a thing that's sodden or dry. Only a crack or straining
+  leather outranks that.
+- A walker blames the gale for a thing that's uncracked but not dry, if it has taken 10 g or more
+  from the gale. What ran off it doesn't count, and the gale's water isn't dew.
+
+### Shakes
+- `s` shakes a thing even if it's dry, cracked or picked up, and does nothing on an empty hook. I
+  still hold what I held, and the clock neither stops nor starts. The thing keeps its warmth and
+  strain, and its counts of dew and the gale's water.
+- A shake's tenth is rounded down to a milligram. Its notice gives the grams that really came out,
+  rounded down, or says "Hardly anything" under 1 g, whether or not full air is the reason. It isn't
+  red.
+- Every shake starts the 30 minutes, even one that throws nothing. Trying sooner only brings a red
+  notice of when they end, even if the owner will have left by then.
+
+### The clock and the news
+- The clock stops when a walker arrives, when leather creaks, and when the fire goes out with logs
+  left. It doesn't stop for a crack. It waits for a dialog, or a terminal that's too small.
+- A minute's news takes one line. If it's too long it's told briefly, beginning with what stopped
+  the clock, and whatever still doesn't fit is counted, as in "+2 more". A gale's notice always comes
+  first and whole, even if a creak then has to be counted. Like an arrival, it isn't red.
+- A creak is red. Told in full, it ends "No hook is cool. Open the vents!" if it calls for the
+  vents, "Still hot, but cooling there." if its own rail reads under 30°, and otherwise "It's too hot
+  there!" Told briefly, all creaks read alike, and a call for the vents ends the line with "Open the
+  vents!", once, after any count. More of the news is counted if that needs the room.
+- A creak from a thing that leaves in that same minute isn't news at all, so it isn't counted and
+  doesn't stop the clock, redden the notice or call for the vents. A crack in that minute is told.
+
+### The screen
 - In 256 colours or more, a bay's tint reddens as it warms. In 16, every bay is black, like the
   inside of the stove, and only its rail tells its warmth.
 - Degrees and percents are shown without their fractions, so leather can strain at a reading of 30°.
-- With both vents open, each moves half as much air again. The vent that a gale is on moves twice
-  what it otherwise would.
-- A gale's water lands before anything else in the minute, half on each hook under the roof vent, or
-  on each low one by the window. A thing takes its half until its outside is sodden. The rest, and
-  an empty hook's half, joins that column's puddle.
-- The controls, the picture and the inspector show the gale of the coming minute. So a gale from
-  22:00 is on the screen at 22:00, and first acts in the minute to 22:01.
-- The inspector says "The gale is blowing water onto it." even of a thing that's sodden or dry. Only
-  a crack or straining leather outranks that.
-- A walker blames the gale for a thing that's uncracked but not dry, if it has taken 10 g or more
-  from the gale. What ran off it doesn't count, and the gale's water isn't dew.
-- The clock stops when a walker arrives, when leather on the racks is a quarter of the way to
-  cracking, when the fire goes out with logs left, and when a gale begins, turns or drops. It also
-  waits for a dialog, or a terminal that's too small.
-- A creak from a thing that leaves in that same minute isn't news. It's neither told nor counted, and
-  doesn't stop the clock, redden the notice or call for the vents. A crack in that minute is told.
-- A minute's news takes one line. If it's too long it's told briefly, beginning with what stopped
-  the clock, and whatever still doesn't fit is counted, as in "+2 more".
-- A gale's notice comes first in its minute's news, in the same words in full or briefly, even if a
-  creak then has to be counted. Like an arrival, it isn't shown in red.
-- When a creak calls for the vents, "No hook is cool. Open the vents!" takes the place of "It's too
-  hot there!" Told briefly, the line ends with "Open the vents!", once, after any count. Room is
-  kept for it, so more of the news is counted if need be.
-- When a creaking thing's own rail reads under 30°, "Still hot, but cooling there." takes the place
-  of "It's too hot there!" It's red and stops the clock like any creak, and is the same told briefly.
-- The help has a second page, about gales and shaking. Space turns from either page to the other.
-- Quitting asks first while a week is under way. Ctrl-C doesn't ask.
-- Another week, after the last page, uses the next seed.
+- The help has a second page, about gales and shaking.
