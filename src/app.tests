@@ -3,17 +3,19 @@ import ./evening { Evening, Walker, Weather, at_time, max_party }
 import ./gale { Gale }
 import ./gear { Kind }
 import ./night { set_rail }
+import ./samples { left_hook, new_walker, night_of, random_night }
 
-fn App.at_night(seed: Int) -> App {
-  var state = App(seed)
+// The game with the hut just opened on this night.
+fn App.on(night: Night) -> App {
+  var state = App(1)
+  state.week.tonight = night
   state.turn_page()
   state
 }
 
 // Runs the night until the fire goes out, and returns whether the clock stopped for that.
 fn stops_for_dead_fire(logs: Size) -> Bool {
-  var state = App.at_night(1)
-  state.week.tonight = Night(state.night().evening, logs)
+  var state = App.on(Night(Week(1).evenings[0], logs))
   while state.night().room.stove.fuel > 0 {
     state.is_paused = false
     state.pass_minute()
@@ -41,8 +43,7 @@ fn creaking_hooks(before: Room, after: Room) -> List<Int> {
 test "the clock stops for an arrival, a creak, a fire to relight or the gale, and for nothing else" (
   seed: u32,
 ) {
-  var rng = random.new(seed), state = App.at_night(seed)
-  state.week.tonight = Night(state.week.evenings[each(0, 6)], 10)
+  var rng = random.new(seed), state = App.on(Night(Week(seed).evenings[each(0, 6)], 10))
   feeding = each(0.005, 0.2)
   while state.stage is :night {
     if rng.chance(feeding) { state.feed_stove() }
@@ -67,8 +68,8 @@ test "the clock stops for an arrival, a creak, a fire to relight or the gale, an
 }
 
 test "a crack is announced, and the clock runs on" {
-  var state = App.at_night(1)
-  over_stove = 2 * Int(Bay.over_stove)
+  var state = App.on(Week(1).tonight)
+  over_stove = left_hook(:over_stove)
   state.week.tonight.swap(1, over_stove)
   while state.night().room.hooks[over_stove]?.is_cracked() == false {
     state.feed_stove()
@@ -86,7 +87,7 @@ test "a crack is announced, and the clock runs on" {
 }
 
 test "a departure is announced with its stars" {
-  var state = App.at_night(1)
+  var state = App.on(Week(1).tonight)
   while state.night().departures.is_empty() { state.pass_minute() }
 
   gone = state.night().departures[0].walker
@@ -95,7 +96,7 @@ test "a departure is announced with its stars" {
 }
 
 test "a log that's refused is a warning" {
-  var state = App.at_night(1)
+  var state = App.on(Week(1).tonight)
   for is_refused in [false, false, true] {
     state.feed_stove()
     expect state.notice.is_warning == is_refused
@@ -103,10 +104,9 @@ test "a log that's refused is a warning" {
 }
 
 test "what stops the clock is told first" {
-  var state = App.at_night(1)
-  ada = Walker { name: "Ada", arrives: 0, leaves: 1, gear: [], wetness: 0 }
-  ben = Walker { ..ada, name: "Ben", arrives: 1, leaves: 60 }
-  state.week.tonight = Night(Evening { weather: :drizzle, walkers: [ada, ben] }, 0)
+  ada = new_walker("Ada", leaves: 1, gear: [])
+  ben = new_walker("Ben", arrives: 1, leaves: 60, gear: [])
+  var state = App.on(night_of([ada, ben], logs: 0))
   state.is_paused = false
   state.pass_minute()
   expect state.is_paused
@@ -116,11 +116,8 @@ test "what stops the clock is told first" {
 
 // Runs a hot night until `is_done`, with the first two things over the stove.
 fn hot_night(walkers: List<Walker>, is_done: fn(Night) -> Bool) -> App {
-  var state = App.at_night(1)
-  state.week.tonight = Night(Evening { weather: :fog, walkers }, 3)
-  for hook in 0..2 {
-    state.week.tonight.swap(hook, 2 * Int(Bay.over_stove) + hook)
-  }
+  var state = App.on(night_of(walkers, :fog, logs: 3))
+  for hook in 0..2 { state.week.tonight.swap(hook, left_hook(:over_stove) + hook) }
 
   while not is_done(state.night()) {
     state.feed_stove()
@@ -150,7 +147,7 @@ test "however much happens in a minute, the notice fits, and tells or counts it 
   comings: List<Bool>,
 ) {
   gear: List<Kind> = [if is_coat { :leather_coat } else { :leather_boots }]
-  ada = Walker { name: "Ada", arrives: 0, leaves: 800, gear, wetness: 850 }
+  ada = new_walker("Ada", leaves: 800, gear: gear)
   var walkers: List<Walker> = [ada]
   if has_twin { walkers.push(Walker { ..ada, name: "Ben" }) }
   owners = List.filled_by(walkers.size, owner => Size(owner))
@@ -168,7 +165,7 @@ test "however much happens in a minute, the notice fits, and tells or counts it 
   for at, is_coming in comings.first_items(4) {
     name: Text = ["Cai", "Dov", "Eva", "Fay"][at]
     (arrives, leaves) = if is_coming { (time, 800) } else { (0, time) }
-    walkers.push(Walker { name, arrives, leaves, gear: [], wetness: 0 })
+    walkers.push(new_walker(name, arrives, leaves, gear: []))
     subjects.push(name)
   }
 
@@ -182,8 +179,8 @@ test "however much happens in a minute, the notice fits, and tells or counts it 
 
 // Hal leaves in the minute that this trouble comes to the first boots over the stove. Lev stays.
 fn as_hal_leaves(trouble: Trouble, hals: List<Kind>, levs: List<Kind>) -> App {
-  hal = Walker { name: "Hal", arrives: 0, leaves: 800, gear: hals, wetness: 850 }
-  lev = Walker { ..hal, name: "Lev", gear: levs }
+  hal = new_walker("Hal", gear: hals)
+  lev = new_walker("Lev", gear: levs)
   owner = if hals.is_empty() { 1 } else { 0 }
   time = hot_night([hal, lev], night => has_happened(trouble, night.room, owner)).night().time
   hot_night([Walker { ..hal, leaves: time }, lev], night => night.time == time)
@@ -240,21 +237,14 @@ fn coolest_rail(room: Room) -> Int {
 // A full party's night, with the vents shut, in the first minute that no rail reads under
 // `degrees`.
 fn night_warmed_to(degrees: Int) -> Night {
-  walkers = ["Jon", "Fay", "Ada", "Ben", "Cai", "Dov"].map(name => Walker {
-    name,
-    arrives: 0,
-    leaves: 800,
-    gear: [],
-    wetness: 0,
-  })
-
+  walkers = ["Jon", "Fay", "Ada", "Ben", "Cai", "Dov"].map(name => new_walker(name, gear: []))
   hot_night(walkers, night => coolest_rail(night.room) == degrees).week.tonight
 }
 
 fn boots_of(owner: Size) -> Item { Item.new(:leather_boots, owner, 850, 40_000) }
 
 fn creak_of(owner: Size, bay: Bay = :over_stove) -> Event {
-  :creaked(boots_of(owner), 2 * Int(bay))
+  :creaked(boots_of(owner), left_hook(bay))
 }
 
 test "a creak's advice goes by its own rail, from a reading of 30°" {
@@ -316,9 +306,8 @@ test "however a night is kept, a notice fits, and asks for the vents just when a
   seed: u32,
   weather: Weather,
 ) {
-  var rng = random.new(seed), state = App.at_night(seed)
-  evening = Evening(edit rng, weather, max_party)
-  state.week.tonight = Night(Evening { ..evening, gale: each(none, some(Gale(edit rng))) }, 20)
+  var rng = random.new(seed)
+  var state = App.on(random_night(edit rng, weather, has_gale: each(false, true)))
   turning = each(0.002, 0.05)
   while state.stage is :night {
     state.feed_stove()  // Even if it's refused, this replaces the last minute's notice.
@@ -347,8 +336,8 @@ test "wherever leather is moved before it creaks, the advice agrees with that ra
   seed: u32,
   weather: Weather,
 ) {
-  var rng = random.new(seed), state = App.at_night(seed)
-  state.week.tonight = Night(Evening(edit rng, weather, max_party), 20)
+  var rng = random.new(seed)
+  var state = App.on(random_night(edit rng, weather))
   for _ in 0..each(0..=2) { state.week.tonight.turn_vent(:window) }
   while state.stage is :night {
     state.feed_stove()  // Even if it's refused, this replaces the last minute's notice.
@@ -379,9 +368,7 @@ test "the gale's notice is first and whole, and a creak still calls for the vent
 
 // With no logs, the fire is out long before the gale.
 fn App.in_gale(gale: Gale, walkers: List<Walker>) -> App {
-  var state = App.at_night(1)
-  state.week.tonight = Night(Evening { weather: :sleet, walkers, gale }, 0)
-  state
+  App.on(night_of(walkers, :sleet, gale, logs: 0))
 }
 
 // Runs the night to its end, and returns the notice at each stop of the clock.
@@ -396,13 +383,9 @@ fn App.stops(edit self) -> List<Text> {
   notices
 }
 
-fn sleeper(name: Str, arrives: Int, leaves: Int) -> Walker {
-  Walker { name, arrives, leaves, gear: [], wetness: 0 }
-}
-
 test "the clock stops as the gale begins, turns and drops" {
   gale = Gale { begins: at_time(22, 30), first: :roof }
-  var state = App.in_gale(gale, [sleeper("Ada", 0, at_time(6))])
+  var state = App.in_gale(gale, [new_walker("Ada", leaves: at_time(6), gear: [])])
   expect state.stops() == [
     "22:30  The gale is on the roof vent.",
     "00:30  The gale is on the window.",
@@ -412,13 +395,14 @@ test "the clock stops as the gale begins, turns and drops" {
 
 test "a walker who comes in with the gale is told after it, briefly" {
   gale = Gale { begins: at_time(21, 30), first: :window }
-  var state = App.in_gale(gale, [sleeper("Ada", at_time(21, 30), at_time(7, 30))])
+  ada = new_walker("Ada", arrives: at_time(21, 30), leaves: at_time(7, 30), gear: [])
+  var state = App.in_gale(gale, [ada])
   expect state.stops()[0] == "21:30  The gale is on the window. Ada is in."
 }
 
 test "a gale that drops as the last walker leaves opens the guest book, and leaves a calm night" {
-  var state =
-    App.in_gale(Gale { begins: at_time(0), first: :roof }, [sleeper("Ada", 0, at_time(4))])
+  gale = Gale { begins: at_time(0), first: :roof }
+  var state = App.in_gale(gale, [new_walker("Ada", leaves: at_time(4), gear: [])])
   expect state.stops()[2] == "04:00  The gale has dropped. Ada sets off: ★★★★★"
   expect state.stage is :guest_book and state.week.page().size == 1
 

@@ -1,4 +1,5 @@
 import ./evening { at_time }
+import ./samples { soaked }
 
 // Hangs a thing in air that's kept at this warmth and humidity.
 fn Item.hang_in(edit self, celsius: Int, humidity: Share, minutes: Int) {
@@ -7,8 +8,6 @@ fn Item.hang_in(edit self, celsius: Int, humidity: Share, minutes: Int) {
     @pass_minute(edit beside, beside.temperature)
   }
 }
-
-fn soaked(kind: Kind) -> Item { Item.new(kind, 0, 850, 5 * degree) }
 
 test "everything dries in a night of warm, dry air, and nothing cracks" {
   var item = soaked(each(Kind.all))

@@ -1,7 +1,7 @@
 import extra/term_ui as ui
 import ./air { Air, Share }
-import ./evening { Walker }
 import ./gear { Kind }
+import ./samples { new_walker }
 
 const pleasant = Air.with_humidity(22 * degree, 500)
 
@@ -20,14 +20,7 @@ fn after_hanging(take item: Item, celsius: Int, around: Air, hours: Int) -> Item
 }
 
 fn entry_for(gear: List<Item>, puddles: Int = 0, hearth_air: Air = pleasant) -> Entry {
-  walker = Walker {
-    name: "Ada",
-    arrives: 0,
-    leaves: 600,
-    gear: gear.map(item => item.kind),
-    wetness: 800,
-  }
-
+  walker = new_walker("Ada", gear: gear.map(item => item.kind))
   entry(Departure { walker, gear, hearth_air, puddles })
 }
 

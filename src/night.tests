@@ -4,13 +4,8 @@ import ./evening { Weather, at_time, max_party }
 import ./gale { Gale }
 import ./gear { ShakenTooSoon }
 import ./room { with_bay_at }
+import ./samples { left_hook, new_walker, night_of, random_night }
 import ./vents { Opening }
-
-fn walker(name: Str, arrives: Minute, leaves: Minute) -> Walker {
-  Walker { name, arrives, leaves, gear: [:wool_socks, :leather_boots, :rain_coat], wetness: 850 }
-}
-
-fn night_with(walkers: List<Walker>) -> Night { Night(Evening { weather: :drizzle, walkers }, 30) }
 
 fn Night.things_hung(self) -> Int { @room.hooks.count(hook => hook is not none) }
 
@@ -19,7 +14,7 @@ pub fn set_rail(edit night: Night, bay: Bay, warmth: Temperature, humidity: Shar
 }
 
 test "gear goes up when its walker arrives, and comes down when they leave" {
-  var night = night_with([walker("Ada", 0, 3), walker("Ben", 2, 4)])
+  var night = night_of([new_walker("Ada", leaves: 3), new_walker("Ben", arrives: 2, leaves: 4)])
   expect night.things_hung() == 3 and night.pass_minute().is_empty()
   expect night.pass_minute() is [:arrived(_)] and night.things_hung() == 6
   expect night.pass_minute() is [:left(_)] and night.things_hung() == 3 and not night.is_over()
@@ -27,8 +22,8 @@ test "gear goes up when its walker arrives, and comes down when they leave" {
 }
 
 test "boots over a roaring stove creak in time to be saved, and then crack once" {
-  var night = night_with([walker("Ada", 0, at_time(6))])
-  night.swap(1, 2 * Int(Bay.over_stove))
+  var night = night_of([new_walker("Ada", leaves: at_time(6))], logs: 30)
+  night.swap(1, left_hook(:over_stove))
   var creaks = List<Minute>(), cracks = List<Minute>()
   while not night.is_over() {
     night.feed_stove() catch _ {}
@@ -42,7 +37,7 @@ test "boots over a roaring stove creak in time to be saved, and then crack once"
 }
 
 test "the keeper hears once that the fire has gone out" {
-  var night = night_with([walker("Ada", 0, at_time(6))]), heard = 0
+  var night = night_of([new_walker("Ada", leaves: at_time(6))]), heard = 0
   while not night.is_over() {
     heard += night.pass_minute().count(event => event is :fire_went_out)
   }
@@ -56,7 +51,7 @@ test "everyone leaves on time with their own gear, however it's shuffled" (
 ) {
   var rng = random.new(seed)
   party_size = rng.between(1, max_party)
-  var night = Night(Evening(edit rng, weather, party_size), 30)
+  var night = random_night(edit rng, weather, party_size, logs: 30)
   while not night.is_over() {
     night.swap(rng.below(hook_count), rng.below(hook_count))
     if rng.chance(0.05) {
@@ -78,8 +73,12 @@ test "everyone leaves on time with their own gear, however it's shuffled" (
 
 // Nobody tends the vents, so the floor is wet by morning.
 test "a walker is judged on the gear, the air and the floor of the minute that they leave" {
-  var night = night_with([walker("Ada", 0, 300), walker("Ben", 0, 300), walker("Cai", 0, 400)])
-  night.swap(1, 2 * Int(Bay.over_stove))
+  var night = night_of([
+    new_walker("Ada", leaves: 300),
+    new_walker("Ben", leaves: 300),
+    new_walker("Cai", leaves: 400),
+  ])
+  night.swap(1, left_hook(:over_stove))
   while not night.is_over() {
     night.feed_stove() catch _ {}
     var room = copy night.room
@@ -96,7 +95,7 @@ test "a walker is judged on the gear, the air and the floor of the minute that t
 }
 
 test "gear comes in as wet as its walker, and half way to their warmth" {
-  gear = night_with([walker("Ada", 0, 3)]).room.gear_of(0)
+  gear = night_of([new_walker("Ada", leaves: 3)]).room.gear_of(0)
   expect gear.map(item => (item.surface_percent(), item.core_percent(), item.temperature))
     == List.filled(3, (85, 85, 13_000))
 }
@@ -132,7 +131,7 @@ fn Night.set_vent(edit self, vent: Vent, opening: Opening) {
 // The room's air stays moister than the night's, so only the gale brings water in.
 fn gale_from_22_30(weather: Weather, roof: Opening, window: Opening) -> Night {
   gale = Gale { begins: at_time(22, 30), first: :roof }
-  var night = Night(Evening { weather, walkers: [walker("Ada", 0, at_time(6))], gale }, 30)
+  var night = night_of([new_walker("Ada", leaves: at_time(6))], weather, gale, logs: 30)
   night.set_vent(:roof, roof)
   night.set_vent(:window, window)
   night
@@ -186,8 +185,7 @@ test "however gear is shuffled, a shake is refused just within 30 minutes of tha
   weather: Weather,
 ) {
   var rng = random.new(seed), last_shaken = Map<(Int, Kind), Int>()
-  evening = Evening(edit rng, weather, max_party)
-  var night = Night(Evening { ..evening, gale: Gale(edit rng) }, 30)
+  var night = random_night(edit rng, weather, has_gale: true, logs: 30)
   while not night.is_over() {
     night.swap(rng.below(hook_count), rng.below(hook_count))
     if rng.chance(0.02) { night.turn_vent(Vent.all[rng.below(2)]) }

@@ -1,6 +1,6 @@
 import ./app
-import ./evening { Evening, at_time }
-import ./night { Night }
+import ./evening { at_time }
+import ./samples { night_of }
 
 // The rows that have any words, without the panel's border, and with single spaces.
 fn rows_of(keeping: Week, stage: app.Stage) -> List<Text> {
@@ -107,7 +107,7 @@ fn forecasts_on(keeping: Week) -> List<Text> {
 
 fn forecasts_for(weather: Weather, coming: Gale) -> List<Text> {
   var keeping = Week(1)
-  keeping.tonight = Night(Evening { ..keeping.evenings[6], weather, gale: coming }, 10)
+  keeping.tonight = night_of(keeping.evenings[6].walkers, weather, coming, logs: 10)
   forecasts_on(keeping)
 }
 

@@ -1,10 +1,9 @@
 // What's expected here is worked out from the room's milligrams, and not by the code that's drawn.
 import random
-import ./air { Share }
-import ./evening { Evening, Weather, at_time }
+import ./evening { Weather, at_time }
 import ./gale { Gale }
-import ./gear { Kind }
 import ./plan { Bay, hook_count }
+import ./samples { left_hook, new_walker, night_of, random_night }
 import ./vents { Vent }
 
 fn frame_of(night: Night, chosen: Hook = 0) -> tui.Frame {
@@ -31,20 +30,6 @@ fn Night.stoke_for(edit self, minutes: Int, below_fuel: Int = 2000) {
   }
 }
 
-fn night_of(walkers: List<Walker>, logs: Size = 20) -> Night {
-  Night(Evening { weather: :drizzle, walkers }, logs)
-}
-
-fn ada(leaves: Int = 700, wetness: Share = 850) -> Walker {
-  Walker {
-    name: "Ada",
-    arrives: 0,
-    leaves,
-    gear: [:wool_socks, :leather_boots, :rain_coat],
-    wetness,
-  }
-}
-
 fn bar(percent: Int) -> Text {
   filled = (percent + 4) / 5
   "{"■".repeat(filled)}{"·".repeat(20 - filled)} {percent}%"
@@ -56,8 +41,8 @@ test "the inspector gives the chosen thing's own readings, and its own bay's" (
   minutes: u8,
 ) {
   var rng = random.new(seed)
-  var night = Night(Evening(edit rng, weather, 5), 20)
-  night.swap(1, 2 * Int(Bay.over_stove))
+  var night = random_night(edit rng, weather, party_size: 5)
+  night.swap(1, left_hook(:over_stove))
   night.stoke_for(Int(minutes))
   for hook in 0..hook_count {
     rows = pane(night, 1, hook)
@@ -81,8 +66,8 @@ test "the inspector gives the chosen thing's own readings, and its own bay's" (
 }
 
 test "the inspector follows boots from sodden to cracked" {
-  var night = night_of([ada()]), said = List<Text>()
-  hook = 2 * Int(Bay.over_stove)
+  var night = night_of([new_walker("Ada")]), said = List<Text>()
+  hook = left_hook(:over_stove)
   night.swap(1, hook)
   for _ in 0..30 {
     night.stoke_for(5)
@@ -128,8 +113,8 @@ test "the outlook tells a dry outside from a dry thing" {
 }
 
 test "a walker's line goes from due, to their gear's wetness, to their stars" {
-  ben = Walker { name: "Ben", arrives: 10, leaves: 20, gear: [:thin_socks, :wool_coat], wetness: 0 }
-  var night = night_of([ada(leaves: 15), ben])
+  ben = new_walker("Ben", arrives: 10, leaves: 20, gear: [:thin_socks, :wool_coat], wetness: 0)
+  var night = night_of([new_walker("Ada", leaves: 15), ben])
   expect pane(night, 0)
     == ["Ada off 18:15 socks 85 boots 85 coat 85", "Ben off 18:20 due in at 18:10"]
   night.stoke_for(10)
@@ -141,10 +126,10 @@ test "a walker's line goes from due, to their gear's wetness, to their stars" {
 }
 
 test "a walker's line gives each thing's wetter layer, wherever it hangs" {
-  var night = night_of([ada()])
-  night.swap(0, 2 * Int(Bay.over_stove))
+  var night = night_of([new_walker("Ada")])
+  night.swap(0, left_hook(:over_stove))
   night.stoke_for(60)
-  shown = [2 * Int(Bay.over_stove), 1, 2].map(hook => {
+  shown = [left_hook(:over_stove), 1, 2].map(hook => {
     item = night.room.hooks[hook] else panic("the hook is empty")
     max(item.surface / item.kind.surface_grams, item.core / item.kind.core_grams) / 10
   })
@@ -154,14 +139,14 @@ test "a walker's line gives each thing's wetter layer, wherever it hangs" {
 
 test "the time turns yellow in a walker's last hour" {
   (minutes, color) = each((39, Color.usual), (40, Color.yellow))
-  var night = night_of([ada(leaves: 100)])
+  var night = night_of([new_walker("Ada", leaves: 100)])
   night.stoke_for(minutes)
   runs = frame_of(night).runs()[1]
   expect runs.first_where(run => run.text.contains("off"))?.style.color == color
 }
 
 test "the controls show the fire, the logs and each vent" {
-  var night = night_of([ada()], logs: 2)
+  var night = night_of([new_walker("Ada")], logs: 2)
   night.turn_vent(:roof)
   expect frame_of(night).text().lines()[0].words().list().join(" ")
     == "f feed stove ■■■······ 2 logs left r roof vent ajar w window shut"
@@ -173,14 +158,14 @@ test "the controls show the fire, the logs and each vent" {
 }
 
 test "the inspector has room for full, freezing air over the window" {
-  var night = Night(Evening { weather: :frost, walkers: List.filled(6, ada()) }, 0)
+  var night = night_of(List.filled(6, new_walker("Ada")), :frost, logs: 0)
   while night.room.air_in(:window_high).humidity_percent() < 100
       or night.room.air_in(:window_high).temperature > -degree {
     expect not night.is_over()
     _ = night.pass_minute()
   }
 
-  expect pane(night, 1, 2 * Int(Bay.window_high))[1].ends_with("°, 100% full")
+  expect pane(night, 1, left_hook(:window_high))[1].ends_with("°, 100% full")
 }
 
 test "no line of the panels is cut off, on any hook, however a night is kept" (
@@ -189,7 +174,7 @@ test "no line of the panels is cut off, on any hook, however a night is kept" (
   uses_vents: Bool,
 ) {
   var rng = random.new(seed)
-  var night = Night(Evening(edit rng, weather, max_party), each(0, 4, 20))
+  var night = random_night(edit rng, weather, logs: each(0, 4, 20))
   while not night.is_over() {
     night.stoke_for(30, below_fuel: rng.below(2000))
     night.swap(rng.below(hook_count), rng.below(hook_count))
@@ -209,9 +194,9 @@ fn said_and_lost(night: Night, hook: Hook) -> (Text, Int) {
 }
 
 test "a cold coat that's hung over the stove gathers water until it's warm, and no longer" {
-  ben = Walker { ..ada(), name: "Ben", arrives: 120, gear: [:wool_coat] }
-  var night = night_of([ada(), ben]), seen = List<Text>()
-  hook = 2 * Int(Bay.over_stove)
+  ben = new_walker("Ben", arrives: 120, gear: [:wool_coat])
+  var night = night_of([new_walker("Ada"), ben]), seen = List<Text>()
+  hook = left_hook(:over_stove)
   night.stoke_for(120)
   night.swap(3, hook)
   for _ in 0..30 {
@@ -242,8 +227,7 @@ test "what the inspector says is happening to a thing is what the next minute do
   weather: Weather,
 ) {
   var rng = random.new(seed)
-  calm = Evening(edit rng, weather, max_party)
-  var night = Night(Evening { ..calm, gale: each(none, some(Gale(edit rng))) }, 20)
+  var night = random_night(edit rng, weather, has_gale: each(false, true))
 
   // Nobody leaves before 04:00, so only the air takes water from a hook.
   while night.time < at_time(3, 59) {
@@ -273,7 +257,7 @@ test "the inspector blames the air only from a reading of 70%, and the cold only
   weather: Weather,
 ) {
   var rng = random.new(seed)
-  var night = Night(Evening(edit rng, weather, each(2, max_party)), 20)
+  var night = random_night(edit rng, weather, party_size: each(2, max_party))
   while not night.is_over() {
     for hook in 0..hook_count {
       if night.room.hooks[hook] is none { continue }
@@ -298,14 +282,14 @@ test "the inspector blames the air only from a reading of 70%, and the cold only
 fn fire_cells(night: Night) -> Int { frame_of(night).text().lines()[0].count("■") }
 
 test "each log in the stove is three cells of its gauge" {
-  var night = night_of([ada()])
+  var night = night_of([new_walker("Ada")])
   logs = each(1..=3)
   for _ in 1..logs { night.feed_stove() }
   expect fire_cells(night) == 3 * logs
 }
 
 test "a log goes in just when the gauge has three empty cells, and only a dead fire shows none" {
-  var night = night_of([ada()])
+  var night = night_of([new_walker("Ada")])
   for _ in 0..each(0..=2) { night.feed_stove() }
   for _ in 0..240 {
     var fed = copy night
@@ -320,7 +304,7 @@ test "a log goes in just when the gauge has three empty cells, and only a dead f
 
 test "GALE follows the opening of the vent that it's on, for just as long as it's there" {
   gale = Gale { begins: at_time(22, 30), first: :roof }
-  var night = Night(Evening { weather: :sleet, walkers: [ada()], gale }, 70)
+  var night = night_of([new_walker("Ada")], :sleet, gale, logs: 70)
   for _ in 0..2 { night.turn_vent(:roof) }
   for (until, shown) in [
     (at_time(22, 30), "r roof vent wide   w window shut"),
@@ -337,10 +321,10 @@ test "GALE follows the opening of the vent that it's on, for just as long as it'
 
 test "the inspector tells of the gale's water, sodden or dry, until the window is shut" {
   gale = Gale { begins: at_time(21), first: :window }
-  ben = Walker { ..ada(wetness: each(0, 960, 1000)), name: "Ben", arrives: gale.begins }
-  var night = Night(Evening { weather: :sleet, walkers: [ben], gale }, 20)
+  ben = new_walker("Ben", arrives: gale.begins, wetness: each(0, 960, 1000))
+  var night = night_of([ben], :sleet, gale)
   night.stoke_for(gale.begins)
-  hook = 2 * Int(Bay.window_low)
+  hook = left_hook(:window_low)
   night.swap(0, hook)
   for is_open in [false, true, true, false] {
     expect (pane(night, 1, hook).last() == "The gale is blowing water onto it.") == is_open

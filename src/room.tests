@@ -1,8 +1,7 @@
 import ./air { gram }
+import ./samples { left_hook, soaked }
 
 fn frosty_room() -> Room { Room(Air.with_humidity(-5 * degree, 800), 20) }
-
-fn soaked(kind: Kind, owner: Size = 0) -> Item { Item.new(kind, owner, 850, 5 * degree) }
 
 // Runs the room with a log added whenever the stove is down to half of one.
 fn Room.tend_for(edit self, minutes: Int) {
@@ -50,8 +49,8 @@ test "water from wet gear ends up under the window and the stone wall" {
 test "moisture leaves the warm socks and settles on the cold ones" {
   var room = room_full_of(:thin_socks)
   room.tend_for(240)
-  expect room.item_on(2 * Int(Bay.over_stove)).wet_percent() < 40
-  expect room.item_on(2 * Int(Bay.window_low)).wet_percent() > 85
+  expect room.item_on(left_hook(:over_stove)).wet_percent() < 40
+  expect room.item_on(left_hook(:window_low)).wet_percent() > 85
 }
 
 test "a walker takes their own gear, wherever it has been moved" {
@@ -101,7 +100,7 @@ test "spray fills a thing's outside, and the rest and an empty hook's half join 
   expect (socks.surface, socks.core) == (48 * gram, 99 * gram)
   for _ in 0..hook_count - 2 { room.hang(soaked(:rain_coat)) }
   room.hang(socks)
-  left = 2 * Int(Bay.window_low)
+  left = left_hook(:window_low)
   room.swap(left, 16)
   room.swap(left + 1, 17)
   for _ in 0..2 { room.turn_vent(:window) }

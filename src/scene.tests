@@ -1,16 +1,13 @@
 import colors { ColorSupport }
 import ./air { Share }
 import ./cells { Cell, cells_in, shown_in }
-import ./evening { Evening, Walker, at_time }
+import ./evening { at_time }
 import ./gale { Gale }
 import ./night { set_rail }
+import ./samples { left_hook, new_walker, night_of }
 import ./week { Week }
 
-fn sleety_night() -> Night {
-  gear: List<gear.Kind> = [:wool_socks, :leather_boots, :rain_coat]
-  walkers = ["Ada", "Ben"].map(name => Walker { name, arrives: 0, leaves: 700, gear, wetness: 850 })
-  Night(Evening { weather: :sleet, walkers }, 20)
-}
+fn sleety_night() -> Night { night_of([new_walker("Ada"), new_walker("Ben")], :sleet) }
 
 fn picture(
   night: Night,
@@ -62,7 +59,7 @@ test "a shut room shows drips and puddles" {
 
 test "leather is marked as it strains, and when it has cracked" {
   var night = sleety_night()
-  night.swap(1, 2 * Int(Bay.over_stove))
+  night.swap(1, left_hook(:over_stove))
   night.stoke_for(50)
   expect row_of(night, 6).contains("Ada!")
   night.stoke_for(100)
@@ -98,8 +95,7 @@ test "each puddle is drawn in its own column, a cell for each 20 g, and then dee
 
 // The racks are full, so that gear has every chance to hide the water.
 fn stormy_night(weather: Weather, first: Vent) -> Night {
-  walkers = List.filled(6, sleety_night().evening.walkers[0])
-  Night(Evening { weather, walkers, gale: Gale { begins: at_time(21), first } }, 20)
+  night_of(List.filled(6, new_walker("Ada")), weather, Gale { begins: at_time(21), first })
 }
 
 // The column and row of each cell that shows this mark.
@@ -171,13 +167,13 @@ type Stoking = Int where 60 <= it <= 240
 // It's 22:00, and a wet gale blows in at the wide roof vent. Ada's boots have cracked over the
 // stove, and the first seven hooks hold one of each kind of gear, which has just come in.
 fn busy_night(wetness: Share, stoking: Stoking) -> Night {
-  ada = Walker { name: "Ada", arrives: 0, leaves: 700, gear: [:leather_boots], wetness: 850 }
+  ada = new_walker("Ada", gear: [:leather_boots])
   late = gear.Kind.all.chunks(3)
-    .map(kinds => Walker { ..ada, name: "Ben", arrives: at_time(22), gear: kinds, wetness })
+    .map(kinds => new_walker("Ben", arrives: at_time(22), gear: kinds, wetness: wetness))
 
   gale = Gale { begins: at_time(22), first: :roof }
-  var night = Night(Evening { weather: :fog, walkers: [ada] + late, gale }, 20)
-  night.swap(0, 2 * Int(Bay.over_stove))
+  var night = night_of([ada] + late, :fog, gale)
+  night.swap(0, left_hook(:over_stove))
   night.stoke_for(stoking)
   night.stoke_for(at_time(22) - stoking, below_fuel: 0)
   for _ in 0..2 { night.turn_vent(:roof) }
@@ -246,7 +242,7 @@ test "in full colour, a bay is blue when it's cold, and reddens as it warms" {
 }
 
 test "the weather shows against the sky, from night into dawn" {
-  var night = Night(Evening { weather: :fog, walkers: [] }, 0)
+  var night = night_of([], :fog, logs: 0)
   palette = each(palettes)
   while night.time < at_time(8) {
     night.stoke_for(20, below_fuel: 0)

@@ -1,10 +1,11 @@
 // A Session runs the view with no terminal.
-import ./plan { Bay, Hook }
-import ./evening { Evening, Walker, Weather, at_time }
-import ./night { Night }
+import ./evening { at_time }
 import ./gear
-import ./vents
 import ./guest_book
+import ./night { Night }
+import ./plan { Bay, Hook }
+import ./samples { left_hook, new_walker, night_of }
+import ./vents
 
 const escape = "\x1b"
 
@@ -21,9 +22,9 @@ fn Game.new(seed: Int = 1) -> Game {
   game
 }
 
-fn Game.on_evening(evening: Evening) -> Game {
+fn Game.on(night: Night) -> Game {
   var game = Game()
-  game.state.week.tonight = Night(evening, 10)
+  game.state.week.tonight = night
   game
 }
 
@@ -64,8 +65,6 @@ fn Game.inspect(edit self, hook: Hook) -> Text {
   @press("")
 }
 
-fn left_hook(bay: Bay) -> Hook { 2 * Int(bay) }
-
 fn Game.kind_on(self, hook: Int) -> gear.Kind? { @state.night().room.hooks[hook]?.kind }
 
 test "the night waits for Space, and Space stops it again" {
@@ -89,7 +88,7 @@ test "Enter picks a thing up, and hangs it on another hook" {
   var game = Game()
   expect game.press("l\r").contains("leather boots:")
   expect not game.press(each("khhhhh\r", "\x1b[A" + "\x1b[D".repeat(5) + "\r")).contains("Holding")
-  expect game.kind_on(1) is none and game.kind_on(2 * Int(Bay.over_stove)) == :leather_boots
+  expect game.kind_on(1) is none and game.kind_on(left_hook(:over_stove)) == :leather_boots
 }
 
 test "hanging a thing on a full hook swaps the two" {
@@ -178,9 +177,8 @@ test "a creak asks for the vents when no rail is cool, and they and a move save 
 }
 
 test "when two things creak in one minute, both are named" {
-  ada = Walker { name: "Ada", arrives: 0, leaves: 700, gear: [:leather_boots], wetness: 850 }
-  var game =
-    Game.on_evening(Evening { weather: :fog, walkers: [ada, Walker { ..ada, name: "Ben" }] })
+  walkers = ["Ada", "Ben"].map(name => new_walker(name, gear: [:leather_boots]))
+  var game = Game.on(night_of(walkers, :fog))
   for hook in 0..2 { game.swap(hook, left_hook(:over_stove) + hook) }
 
   _ = game.press("ff")
@@ -204,9 +202,8 @@ test "the clock runs on if boots creak as their owner walks off in them" {
 }
 
 test "when five walkers leave in one minute, all are named" {
-  ada = Walker { name: "Ada", arrives: 0, leaves: 700, gear: [], wetness: 0 }
-  early = ["Ben", "Cai", "Dov", "Eva", "Fay"].map(name => Walker { ..ada, name, leaves: 1 })
-  var game = Game.on_evening(Evening { weather: :fog, walkers: [ada] + early })
+  early = ["Ben", "Cai", "Dov", "Eva", "Fay"].map(name => new_walker(name, leaves: 1, gear: []))
+  var game = Game.on(night_of([new_walker("Ada", gear: [])] + early, :fog))
   game.state.pass_minute()
   notice = game.press("").lines()[22]
   expect early.all(walker => notice.contains(walker.name)) and not notice.contains("…")
@@ -553,8 +550,7 @@ test "s shakes Jon's coat, socks and boots, and the coat waits 30 minutes wherev
 
 // Ada leaves at midnight.
 fn Game.with_ada(things: List<gear.Kind>, wetness: Int) -> Game {
-  ada = Walker { name: "Ada", arrives: 0, leaves: at_time(0), gear: things, wetness }
-  Game.on_evening(Evening { weather: :drizzle, walkers: [ada] })
+  Game.on(night_of([new_walker("Ada", leaves: at_time(0), gear: things, wetness: wetness)]))
 }
 
 test "a shake of under 1 g is hardly anything, and the thing waits like any other" {
