@@ -1,4 +1,5 @@
 import random
+import ./chores { meddle }
 import ./evening { Evening, Walker, Weather, at_time, max_party }
 import ./gale { Gale }
 import ./gear { Kind }
@@ -46,11 +47,7 @@ test "the clock stops for an arrival, a creak, a fire to relight or the gale, an
   var rng = random.new(seed), state = App.on(Night(Week(seed).evenings[each(0, 6)], 10))
   feeding = each(0.005, 0.2)
   while state.stage is :night {
-    if rng.chance(feeding) { state.feed_stove() }
-    if rng.chance(0.1) {
-      state.week.tonight.swap(rng.below(hook_count), rng.below(hook_count))
-    }
-
+    meddle(edit state.week.tonight, edit rng, swapping: 0.1, feeding: feeding)
     before = copy state.night().room
     state.is_paused = false
     state.pass_minute()
@@ -311,12 +308,7 @@ test "however a night is kept, a notice fits, and asks for the vents just when a
   turning = each(0.002, 0.05)
   while state.stage is :night {
     state.feed_stove()  // Even if it's refused, this replaces the last minute's notice.
-    if rng.chance(0.1) {
-      state.week.tonight.swap(rng.below(hook_count), rng.below(hook_count))
-    }
-
-    if rng.chance(turning) { state.week.tonight.turn_vent(Vent.all[rng.below(2)]) }
-
+    meddle(edit state.week.tonight, edit rng, swapping: 0.1, turning: turning)
     before = copy state.night().room
     state.pass_minute()
     (room, text) = (state.night().room, state.notice.text)

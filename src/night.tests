@@ -1,5 +1,6 @@
 import random
 import ./air { Share, Temperature }
+import ./chores { meddle, offer_log, set_vent, stoke_for }
 import ./evening { Weather, at_time, max_party }
 import ./gale { Gale }
 import ./gear { ShakenTooSoon }
@@ -26,7 +27,7 @@ test "boots over a roaring stove creak in time to be saved, and then crack once"
   night.swap(1, left_hook(:over_stove))
   var creaks = List<Minute>(), cracks = List<Minute>()
   while not night.is_over() {
-    night.feed_stove() catch _ {}
+    offer_log(edit night)
     for event in night.pass_minute() {
       if event is :creaked(_, _) { creaks.push(night.time) }
       if event is :cracked(_) { cracks.push(night.time) }
@@ -53,12 +54,7 @@ test "everyone leaves on time with their own gear, however it's shuffled" (
   party_size = rng.between(1, max_party)
   var night = random_night(edit rng, weather, party_size, logs: 30)
   while not night.is_over() {
-    night.swap(rng.below(hook_count), rng.below(hook_count))
-    if rng.chance(0.05) {
-      night.feed_stove() catch _ {}
-    }
-
-    if rng.chance(0.02) { night.turn_vent(Vent.all[rng.below(2)]) }
+    meddle(edit night, edit rng, feeding: 0.05, turning: 0.02)
     for event in night.pass_minute() {
       :left(departure) = event else continue
       expect night.time == departure.walker.leaves
@@ -80,7 +76,7 @@ test "a walker is judged on the gear, the air and the floor of the minute that t
   ])
   night.swap(1, left_hook(:over_stove))
   while not night.is_over() {
-    night.feed_stove() catch _ {}
+    offer_log(edit night)
     var room = copy night.room
     room.pass_minute()
     for event in night.pass_minute() {
@@ -124,39 +120,31 @@ test "a night is as it would be without its gale, until the minute after that be
   expect stormy.room.air != calm.room.air and stormy.room.outdoors == calm.room.outdoors
 }
 
-fn Night.set_vent(edit self, vent: Vent, opening: Opening) {
-  while @room.vents.opening(vent) != opening { @turn_vent(vent) }
-}
-
 // The room's air stays moister than the night's, so only the gale brings water in.
 fn gale_from_22_30(weather: Weather, roof: Opening, window: Opening) -> Night {
   gale = Gale { begins: at_time(22, 30), first: :roof }
   var night = night_of([new_walker("Ada", leaves: at_time(6))], weather, gale, logs: 30)
-  night.set_vent(:roof, roof)
-  night.set_vent(:window, window)
+  set_vent(edit night, :roof, roof)
+  set_vent(edit night, :window, window)
   night
 }
 
 // Runs the night to this time, and returns the water that came in on the way.
-fn Night.run_to(edit self, time: Minute) -> Int {
-  before = @room.brought_in
-  while @time < time {
-    if @room.stove.fuel < 500 { @feed_stove() }
-    _ = @pass_minute()
-  }
-
-  @room.brought_in - before
+fn water_in_by(edit night: Night, time: Minute) -> Int {
+  before = night.room.brought_in
+  stoke_for(edit night, time - night.time, below_fuel: 500)
+  night.room.brought_in - before
 }
 
 test "a gale from 22:30 first blows water in during the minute to 22:31" {
   var night = gale_from_22_30(:sleet, :wide, :shut)
-  expect night.run_to(at_time(22, 30)) == 0
-  expect night.run_to(at_time(22, 31)) == 6000
+  expect water_in_by(edit night, at_time(22, 30)) == 0
+  expect water_in_by(edit night, at_time(22, 31)) == 6000
 }
 
 fn milligrams_blown_in(weather: Weather, roof: Opening, window: Opening) -> Int {
   var night = gale_from_22_30(weather, roof, window)
-  night.run_to(at_time(6))
+  water_in_by(edit night, at_time(6))
 }
 
 test milligrams_blown_in {
@@ -171,12 +159,12 @@ test milligrams_blown_in {
 test "a keeper who shuts the vent that the gale is on, and opens the other, lets no water in" {
   var night = gale_from_22_30(:sleet, :wide, :wide)
   for (time, vent) in [(at_time(22, 30), Vent.roof), (at_time(0, 30), Vent.window)] {
-    expect night.run_to(time) == 0
-    night.set_vent(vent, :shut)
-    night.set_vent(vent.other(), :wide)
+    expect water_in_by(edit night, time) == 0
+    set_vent(edit night, vent, :shut)
+    set_vent(edit night, vent.other(), :wide)
   }
 
-  expect night.run_to(at_time(6)) == 0
+  expect water_in_by(edit night, at_time(6)) == 0
 }
 
 // A walker has one thing of each kind, so this keeps its own diary of shakes by owner and kind.
@@ -187,9 +175,8 @@ test "however gear is shuffled, a shake is refused just within 30 minutes of tha
   var rng = random.new(seed), last_shaken = Map<(Int, Kind), Int>()
   var night = random_night(edit rng, weather, has_gale: true, logs: 30)
   while not night.is_over() {
-    night.swap(rng.below(hook_count), rng.below(hook_count))
-    if rng.chance(0.02) { night.turn_vent(Vent.all[rng.below(2)]) }
-    _ = night.run_to(night.time + 1)
+    meddle(edit night, edit rng, turning: 0.02)
+    stoke_for(edit night, 1, below_fuel: 500)
 
     (hook, before) = (rng.below(hook_count), copy night.room)
     item = before.hooks[hook] else continue

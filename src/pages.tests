@@ -1,4 +1,5 @@
 import ./app
+import ./chores { set_vent, stoke_for }
 import ./evening { at_time }
 import ./samples { night_of }
 
@@ -22,14 +23,9 @@ fn rows_of(keeping: Week, stage: app.Stage) -> List<Text> {
 
 // This keeper is careless enough that the walkers' stars differ.
 fn Week.keep_night(edit self) {
-  @tonight.turn_vent(:roof)
-  @tonight.turn_vent(:roof)
+  set_vent(edit @tonight, :roof, :wide)
   while not @tonight.is_over() {
-    if @tonight.room.stove.fuel < 600 {
-      @tonight.feed_stove() catch _ {}
-    }
-
-    _ = @tonight.pass_minute()
+    stoke_for(edit @tonight, 1, below_fuel: 600, may_run_out: true)
   }
 }
 

@@ -1,10 +1,10 @@
 // What's expected here is worked out from the room's milligrams, and not by the code that's drawn.
 import random
+import ./chores { keep_at_random, offer_log, set_vent, stoke_for }
 import ./evening { Weather, at_time }
 import ./gale { Gale }
 import ./plan { Bay, hook_count }
 import ./samples { left_hook, new_walker, night_of, random_night }
-import ./vents { Vent }
 
 fn frame_of(night: Night, chosen: Hook = 0) -> tui.Frame {
   var session = ui.Session.new((80, 1 + max_party))
@@ -20,16 +20,6 @@ fn pane(night: Night, side: Int, chosen: Hook = 0) -> List<Text> {
   rows.filter(row => row != "")
 }
 
-fn Night.stoke_for(edit self, minutes: Int, below_fuel: Int = 2000) {
-  for _ in 0..minutes {
-    if @room.stove.fuel < below_fuel {
-      @feed_stove() catch _ {}
-    }
-
-    _ = @pass_minute()
-  }
-}
-
 fn bar(percent: Int) -> Text {
   filled = (percent + 4) / 5
   "{"■".repeat(filled)}{"·".repeat(20 - filled)} {percent}%"
@@ -43,7 +33,7 @@ test "the inspector gives the chosen thing's own readings, and its own bay's" (
   var rng = random.new(seed)
   var night = random_night(edit rng, weather, party_size: 5)
   night.swap(1, left_hook(:over_stove))
-  night.stoke_for(Int(minutes))
+  stoke_for(edit night, Int(minutes))
   for hook in 0..hook_count {
     rows = pane(night, 1, hook)
     beside = night.room.air[hook / 2]
@@ -70,7 +60,7 @@ test "the inspector follows boots from sodden to cracked" {
   hook = left_hook(:over_stove)
   night.swap(1, hook)
   for _ in 0..30 {
-    night.stoke_for(5)
+    stoke_for(edit night, 5)
     said.push_unique(pane(night, 1, hook)[5])
   }
 
@@ -117,18 +107,18 @@ test "a walker's line goes from due, to their gear's wetness, to their stars" {
   var night = night_of([new_walker("Ada", leaves: 15), ben])
   expect pane(night, 0)
     == ["Ada off 18:15 socks 85 boots 85 coat 85", "Ben off 18:20 due in at 18:10"]
-  night.stoke_for(10)
+  stoke_for(edit night, 10)
   expect pane(night, 0)[1] == "Ben off 18:20 socks ✓ coat ✓"
-  night.stoke_for(5)
+  stoke_for(edit night, 5)
   expect pane(night, 0) == ["Ada has gone ★☆☆☆☆", "Ben off 18:20 socks ✓ coat ✓"]
-  night.stoke_for(5)
+  stoke_for(edit night, 5)
   expect pane(night, 0) == ["Ada has gone ★☆☆☆☆", "Ben has gone ★★★★★"]
 }
 
 test "a walker's line gives each thing's wetter layer, wherever it hangs" {
   var night = night_of([new_walker("Ada")])
   night.swap(0, left_hook(:over_stove))
-  night.stoke_for(60)
+  stoke_for(edit night, 60)
   shown = [left_hook(:over_stove), 1, 2].map(hook => {
     item = night.room.hooks[hook] else panic("the hook is empty")
     max(item.surface / item.kind.surface_grams, item.core / item.kind.core_grams) / 10
@@ -140,7 +130,7 @@ test "a walker's line gives each thing's wetter layer, wherever it hangs" {
 test "the time turns yellow in a walker's last hour" {
   (minutes, color) = each((39, Color.usual), (40, Color.yellow))
   var night = night_of([new_walker("Ada", leaves: 100)])
-  night.stoke_for(minutes)
+  stoke_for(edit night, minutes)
   runs = frame_of(night).runs()[1]
   expect runs.first_where(run => run.text.contains("off"))?.style.color == color
 }
@@ -176,9 +166,7 @@ test "no line of the panels is cut off, on any hook, however a night is kept" (
   var rng = random.new(seed)
   var night = random_night(edit rng, weather, logs: each(0, 4, 20))
   while not night.is_over() {
-    night.stoke_for(30, below_fuel: rng.below(2000))
-    night.swap(rng.below(hook_count), rng.below(hook_count))
-    if uses_vents and rng.chance(0.2) { night.turn_vent(Vent.all[rng.below(2)]) }
+    keep_at_random(edit night, edit rng, 30, turning: if uses_vents { 0.2 } else { 0.0 })
     for hook in rng.below(2)..hook_count by 2 {
       expect not frame_of(night, hook).text().contains("…")
     }
@@ -197,13 +185,13 @@ test "a cold coat that's hung over the stove gathers water until it's warm, and 
   ben = new_walker("Ben", arrives: 120, gear: [:wool_coat])
   var night = night_of([new_walker("Ada"), ben]), seen = List<Text>()
   hook = left_hook(:over_stove)
-  night.stoke_for(120)
+  stoke_for(edit night, 120)
   night.swap(3, hook)
   for _ in 0..30 {
     (said, lost) = said_and_lost(night, hook)
     expect (said == "Water is settling on it.") == (lost < 0)
     seen.push_unique(said)
-    night.stoke_for(1)
+    stoke_for(edit night, 1)
   }
 
   expect seen == ["Water is settling on it.", "Drying.", "Dry outside. The inside is slow."]
@@ -246,9 +234,8 @@ test "what the inspector says is happening to a thing is what the next minute do
       }
     }
 
-    night.swap(rng.below(hook_count), rng.below(hook_count))
-    night.stoke_for(rng.between(1, 60), below_fuel: rng.below(2000))
-    night.turn_vent(Vent.all[rng.below(2)])
+    minutes = rng.between(1, 60)
+    keep_at_random(edit night, edit rng, minutes, turning: 1.0)
   }
 }
 
@@ -273,9 +260,8 @@ test "the inspector blames the air only from a reading of 70%, and the cold only
       )
     }
 
-    night.swap(rng.below(hook_count), rng.below(hook_count))
-    night.stoke_for(rng.between(1, 60), below_fuel: rng.below(2000))
-    night.turn_vent(Vent.all[rng.below(2)])
+    minutes = rng.between(1, 60)
+    keep_at_random(edit night, edit rng, minutes, turning: 1.0)
   }
 }
 
@@ -293,7 +279,7 @@ test "a log goes in just when the gauge has three empty cells, and only a dead f
   for _ in 0..each(0..=2) { night.feed_stove() }
   for _ in 0..240 {
     var fed = copy night
-    fed.feed_stove() catch _ {}
+    offer_log(edit fed)
     expect (fed.room.stove.logs < night.room.stove.logs) == (fire_cells(night) <= 6)
     expect (fire_cells(night) == 0) == (night.room.stove.fuel == 0)
     _ = night.pass_minute()
@@ -305,7 +291,7 @@ test "a log goes in just when the gauge has three empty cells, and only a dead f
 test "GALE follows the opening of the vent that it's on, for just as long as it's there" {
   gale = Gale { begins: at_time(22, 30), first: :roof }
   var night = night_of([new_walker("Ada")], :sleet, gale, logs: 70)
-  for _ in 0..2 { night.turn_vent(:roof) }
+  set_vent(edit night, :roof, :wide)
   for (until, shown) in [
     (at_time(22, 30), "r roof vent wide   w window shut"),
     (at_time(0, 30), "r roof vent wide GALE   w window shut"),
@@ -323,7 +309,7 @@ test "the inspector tells of the gale's water, sodden or dry, until the window i
   gale = Gale { begins: at_time(21), first: :window }
   ben = new_walker("Ben", arrives: gale.begins, wetness: each(0, 960, 1000))
   var night = night_of([ben], :sleet, gale)
-  night.stoke_for(gale.begins)
+  stoke_for(edit night, gale.begins)
   hook = left_hook(:window_low)
   night.swap(0, hook)
   for is_open in [false, true, true, false] {

@@ -1,6 +1,7 @@
 import colors { ColorSupport }
 import ./air { Share }
 import ./cells { Cell, cells_in, shown_in }
+import ./chores { set_vent, stoke_for }
 import ./evening { at_time }
 import ./gale { Gale }
 import ./night { set_rail }
@@ -21,13 +22,6 @@ fn picture(
 }
 
 fn row_of(night: Night, row: Int) -> Text { picture(night).text().lines()[row] }
-
-fn Night.stoke_for(edit self, minutes: Int, below_fuel: Int = 2000) {
-  for _ in 0..minutes {
-    if @room.stove.fuel < below_fuel { @feed_stove() }
-    _ = @pass_minute()
-  }
-}
 
 test "each thing is labelled with its owner and wetness, and each rail with its readings" {
   night = sleety_night()
@@ -53,22 +47,22 @@ test "the roof vent's slats turn" {
 test "a shut room shows drips and puddles" {
   var night = sleety_night()
   expect not picture(night).text().contains("╏") and not row_of(night, floor_row).contains("▀")
-  night.stoke_for(200, below_fuel: 300)
+  stoke_for(edit night, 200, below_fuel: 300)
   expect picture(night).text().contains("║╏") and row_of(night, floor_row).contains("▀")
 }
 
 test "leather is marked as it strains, and when it has cracked" {
   var night = sleety_night()
   night.swap(1, left_hook(:over_stove))
-  night.stoke_for(50)
+  stoke_for(edit night, 50)
   expect row_of(night, 6).contains("Ada!")
-  night.stoke_for(100)
+  stoke_for(edit night, 100)
   expect row_of(night, 6).contains("Ada╳") and row_of(night, 4).contains("█╳╳█")
 }
 
 test "each rail gives its own bay's warmth and humidity" {
   var night = sleety_night()
-  night.stoke_for(120)
+  stoke_for(edit night, 120)
   for bay in Bay.all.filter(each_bay => each_bay != :hearth) {
     rail = row_of(night, if bay.is_high { 2 } else { 7 }).char_list()[2 + 15 * bay.column..][..15]
     beside = night.room.air[Int(bay)]
@@ -82,7 +76,7 @@ test "each rail gives its own bay's warmth and humidity" {
 
 test "each puddle is drawn in its own column, a cell for each 20 g, and then deeper" {
   var night = sleety_night()
-  night.stoke_for(each(200, 600), below_fuel: 300)
+  stoke_for(edit night, each(200, 600), below_fuel: 300)
   floor = row_of(night, floor_row).char_list()
   for column, puddle in night.room.puddles {
     cells = floor[2 + 15 * column..][..15]
@@ -119,7 +113,7 @@ test "the gale is drawn while it blows, and its water just when and where that c
     expect text.lines()[sky_row].contains("»") == (at_time(21) <= night.time < at_time(1))
     expect text.lines()[7].starts_with("»") == (before.gust?.vent == :window)
 
-    night.stoke_for(1, below_fuel: 500)
+    stoke_for(edit night, 1, below_fuel: 500)
     drops = cells_showing(text.lines(), '\\')
     expect drops.is_empty() == (night.room.brought_in == before.brought_in)
     for (column, row) in drops {
@@ -174,9 +168,9 @@ fn busy_night(wetness: Share, stoking: Stoking) -> Night {
   gale = Gale { begins: at_time(22), first: :roof }
   var night = night_of([ada] + late, :fog, gale)
   night.swap(0, left_hook(:over_stove))
-  night.stoke_for(stoking)
-  night.stoke_for(at_time(22) - stoking, below_fuel: 0)
-  for _ in 0..2 { night.turn_vent(:roof) }
+  stoke_for(edit night, stoking)
+  stoke_for(edit night, at_time(22) - stoking, below_fuel: 0)
+  set_vent(edit night, :roof, :wide)
   night
 }
 
@@ -245,7 +239,7 @@ test "the weather shows against the sky, from night into dawn" {
   var night = night_of([], :fog, logs: 0)
   palette = each(palettes)
   while night.time < at_time(8) {
-    night.stoke_for(20, below_fuel: 0)
+    stoke_for(edit night, 20, below_fuel: 0)
     sky = cells_in(shown_in(palette, picture(night, palette: palette)), 0, sky_row, width, 1)
     expect sky.any(cell => cell.mark == '░') and sky.all(cell => cell.mark == ' ' or cell.shows())
   }

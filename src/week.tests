@@ -1,5 +1,6 @@
 // These play whole weeks, to check that care is rewarded and that each chore matters.
 import ./air { degree }
+import ./chores { offer_log, set_vent }
 import ./gear { Item, safe_for_leather }
 import ./plan { Hook, bay_of, hook_count }
 import ./vents { Opening, Vent, Vents }
@@ -17,10 +18,6 @@ fn wants_log(night: Night, fire: Fire) -> Bool {
     :roaring => true
     :rationed => stove.fuel <= (stove.logs * 166_000 / (last - night.time) - 1500).clamp(0, 1400)
   }
-}
-
-fn set_vent(edit night: Night, vent: Vent, opening: Opening) {
-  while night.room.vents.opening(vent) != opening { night.turn_vent(vent) }
 }
 
 fn air_the_room(edit night: Night, airing: Airing) {
@@ -61,10 +58,7 @@ fn arrange(edit night: Night) {
 
 fn keep_night(edit night: Night, keeper: Keeper) {
   while not night.is_over() {
-    if wants_log(night, keeper.fire) {
-      night.feed_stove() catch _ {}
-    }
-
+    if wants_log(night, keeper.fire) { offer_log(edit night) }
     if night.time % 30 == 0 {
       air_the_room(edit night, keeper.airing)
       if keeper.arranges { arrange(edit night) }
