@@ -28,6 +28,13 @@ fn Game.on(night: Night) -> Game {
   game
 }
 
+// A game at its first morning's guest book.
+fn Game.at_guest_book() -> Game {
+  var game = Game()
+  game.finish_night()
+  game
+}
+
 // Returns the screen after these keys.
 fn Game.press(edit self, keys: Str) -> Text {
   @session.send_keys(keys, uses_alt: false)
@@ -57,6 +64,11 @@ fn Game.run_to(edit self, hour: Int, minute: Int) {
   while @state.night().time < at_time(hour, minute) { @state.pass_minute() }
 }
 
+// Runs the night to its end, whatever stops the clock on the way.
+fn Game.finish_night(edit self) {
+  while @state.stage is :night { @state.pass_minute() }
+}
+
 fn Game.swap(edit self, a: Hook, b: Hook) { @state.week.tonight.swap(a, b) }
 
 // Returns the screen with this hook chosen.
@@ -66,6 +78,12 @@ fn Game.inspect(edit self, hook: Hook) -> Text {
 }
 
 fn Game.kind_on(self, hook: Int) -> gear.Kind? { @state.night().room.hooks[hook]?.kind }
+
+fn notice_on(screen: Str) -> Text { screen.lines()[22].trim() }
+
+fn keys_on(screen: Str) -> Text { screen.lines()[23] }
+
+// ---- The clock ----
 
 test "the night waits for Space, and Space stops it again" {
   var game = Game()
@@ -83,6 +101,14 @@ test "1, 2 and 3 run the night at three speeds" {
   _ = game.wait(1s)
   expect game.state.night().time == minutes
 }
+
+test "the clock stops for an arrival, and for a fire that has gone out" {
+  var game = Game()
+  expect game.run_until_stopped().contains("comes in dripping, and will leave at")
+  expect game.run_until_stopped().contains("The fire has gone out.")
+}
+
+// ---- Moving gear ----
 
 test "Enter picks a thing up, and hangs it on another hook" {
   var game = Game()
@@ -105,110 +131,6 @@ test "Esc lets go, and an empty hook has nothing to pick up" {
   expect game.state.night().room.hooks == before
 }
 
-test "f feeds the stove until it's full, and r and w turn the vents" {
-  var game = Game()
-  expect game.press("ff").contains("A log goes in.") and game.press("f").contains("no room")
-  _ = game.press("rww")
-  expect game.state.night().room.vents == vents.Vents { roof: :ajar, window: :wide }
-}
-
-test "the clock stops for an arrival, and for a fire that has gone out" {
-  var game = Game()
-  expect game.run_until_stopped().contains("comes in dripping, and will leave at")
-  expect game.run_until_stopped().contains("The fire has gone out.")
-}
-
-test "the clock stops when leather creaks" {
-  var game = Game()
-  _ = game.run_until_stopped()
-  _ = game.press("l\rkhhhhh\rff")
-  expect game.run_until_stopped().contains("leather boots. It's too hot there!")
-}
-
-// The degrees on each rail of the picture.
-fn rail_readings(screen: Str) -> List<Int> {
-  rails = screen.lines().filter(row => row.contains("━")).join(" ")
-  readings = rails.words().filter_map(word => word.cut_text("°").0.to_int())
-  expect readings.size == 9
-  readings
-}
-
-test "a creak asks only for a move while a rail is cool" {
-  var game = Game(seed: 3)
-  _ = game.press("ff")
-  game.run_to(19, 0)
-  screen = game.run_until_stopped()
-  expect rail_readings(screen).min() == 27
-  expect screen.lines()[22].trim() == "19:32  A creak from Fay's leather boots. It's too hot there!"
-}
-
-test "hot boots that creak on a cool hook are said to be cooling there" {
-  (bay, notice) = each(
-    (Bay.window_low, "19:34  A creak from Fay's leather boots. Still hot, but cooling there."),
-    (Bay.window_high, "19:33  A creak from Fay's leather boots. It's too hot there!"),
-  )
-  var game = Game(seed: 3)
-  _ = game.press("ff")
-  game.run_to(19, 25)
-  game.swap(left_hook(:right_low), left_hook(bay))
-  expect notice_on(game.run_until_stopped()) == notice
-  expect game.state.is_paused and game.state.notice.is_warning
-}
-
-test "a creak asks for the vents when no rail is cool, and they and a move save the boots" {
-  var game = Game(seed: 3)
-  (by_window, over_stove) = (left_hook(:window_low), left_hook(:over_stove))
-  _ = game.press("ff")
-  game.run_to(18, 20)
-  game.swap(left_hook(:right_low), by_window)
-  game.run_to(19, 0)
-  _ = game.press("f")
-  game.swap(1, over_stove)
-  screen = game.run_until_stopped()
-  expect rail_readings(screen).min() == 30
-  expect screen.lines()[22].trim()
-    == "19:41  A creak from Jon's leather boots. No hook is cool. Open the vents!"
-
-  game.swap(over_stove, by_window + 1)
-  _ = game.press("rrww")
-  game.run_to(21, 30)
-  expect game.inspect(by_window + 1).contains("Jon's leather boots")
-  expect game.state.night().room.hooks[by_window + 1]?.strain_percent() == 45
-}
-
-test "when two things creak in one minute, both are named" {
-  walkers = ["Ada", "Ben"].map(name => new_walker(name, gear: [:leather_boots]))
-  var game = Game.on(night_of(walkers, :fog))
-  for hook in 0..2 { game.swap(hook, left_hook(:over_stove) + hook) }
-
-  _ = game.press("ff")
-  notice = game.run_until_stopped().lines()[22]
-  expect notice.contains("Ada's") and notice.contains("Ben's") and notice.count("boots") == 2
-  expect not notice.contains("…")
-}
-
-test "the clock runs on if boots creak as their owner walks off in them" {
-  var game = Game(seed: 112)
-  _ = game.press("rrww")
-  game.run_to(4, 0)
-  while game.state.night().time < at_time(7) {
-    for _ in 0..3 { game.state.feed_stove() }
-    game.state.is_paused = false
-    game.state.pass_minute()
-  }
-
-  expect notice_on(game.press("")) == "07:00  Hal sets off: ★★★☆☆"
-  expect not game.state.notice.is_warning and not game.state.is_paused
-}
-
-test "when five walkers leave in one minute, all are named" {
-  early = ["Ben", "Cai", "Dov", "Eva", "Fay"].map(name => new_walker(name, leaves: 1, gear: []))
-  var game = Game.on(night_of([new_walker("Ada", gear: [])] + early, :fog))
-  game.state.pass_minute()
-  notice = game.press("").lines()[22]
-  expect early.all(walker => notice.contains(walker.name)) and not notice.contains("…")
-}
-
 test "a walker takes a thing even from the keeper's hands" {
   var game = Game()
   _ = game.press("\r")
@@ -216,121 +138,13 @@ test "a walker takes a thing even from the keeper's hands" {
   expect game.state.lifted is none
 }
 
-test "the panels show who's in, who's due, and both layers of the chosen thing" {
+// ---- The stove, its logs and the vents ----
+
+test "f feeds the stove until it's full, and r and w turn the vents" {
   var game = Game()
-  screen = game.press("l")
-  [first, second] = game.state.night().evening.walkers else panic("the first night has two")
-  expect screen.contains("{first.name} off {clock(first.leaves)}  socks {first.wetness / 10}")
-  expect screen.contains("{second.name} off {clock(second.leaves)}  due in at")
-  expect ["outside ■", "inside  ■", "strain  ·", "10 logs left", "roof vent shut"].all(
-    part => screen.contains(part)
-  )
-  expect game.press("hhh").contains("An empty hook")
-}
-
-test "the inspector blames the cold for socks by the window, in air that has room" {
-  var game = Game(seed: 3)
-  game.swap(0, left_hook(:window_low))
-  game.run_to(19, 49)
-  screen = game.inspect(left_hook(:window_low))
-  expect screen.contains("Jon's wool socks, at 17°")
-  expect screen.contains("Air by the window: 24°, 59% full")
-  expect screen.contains("Too cold to dry in this air.")
-}
-
-test "the inspector blames the air by the door as it fills, until water settles" {
-  var game = Game(seed: 3)
-  for (hour, minute, hook, thing, full, said) in [
-    (20, 10, 0, "Jon's wool socks", 76, "Hardly drying. The air's too full."),
-    (21, 0, 1, "Jon's leather boots", 99, "Hardly drying. The air's too full."),
-    (21, 0, 0, "Jon's wool socks", 99, "Water is settling on it."),
-  ] {
-    game.run_to(hour, minute)
-    screen = game.inspect(hook)
-    expect [thing, "Air by the door:", said].all(part => screen.contains(part))
-    expect screen.contains(", {full}% full")
-  }
-}
-
-test "the water on the screen adds up, all night" {
-  var game = Game()
-  _ = game.press("r")
-  while not game.state.night().is_over() {
-    line = game.run_until_stopped().lines().first_where(row => row.contains(" g = "))
-      else panic("there's no account")
-    grams = line.words().filter_map(word => word.to_int())
-    expect grams.size == 6 and grams[0] == grams[1..].sum()
-    if game.state.stage is :night {
-      expect line.trim() == Account.of(game.state.night().room).line()
-    }
-  }
-}
-
-test "once the vents are shut, vented stands still, and packed moves only as someone leaves" {
-  var game = Game()
-  _ = game.press("rff")
-  for _ in 0..120 { game.state.pass_minute() }
-
-  _ = game.press("rr")
-  while not game.state.night().is_over() {
-    before = Account.of(game.state.night().room)
-    game.state.pass_minute()
-    night = game.state.night()
-    after = Account.of(night.room)
-    expect before.vented > 0 and after.vented == before.vented
-    expect (after.packed != before.packed)
-      == night.evening.walkers.any(walker => walker.leaves == night.time)
-  }
-}
-
-test "the evening's page names each walker's times and gear" {
-  var game = Game.at_start()
-  screen = game.press("")
-  expect screen.contains("Tonight: drizzle, 6°. You have 10 logs.")
-  for walker in game.state.night().evening.walkers {
-    expect screen.contains(
-      "{walker.name}     {clock(walker.arrives)}    {clock(walker.leaves)}   {walker.gear[0].title},"
-    )
-  }
-}
-
-// Text that has no room ends in an ellipsis.
-test "a whole week can be played, and nothing on any screen is cut off" {
-  var game = Game.at_start(each(1..=3))
-  for number in 1..=7 {
-    expect game.press("").contains("evening {number} of 7") and not game.press("").contains("…")
-    expect not game.press("\r").contains("…")
-    while game.state.stage is :night { expect not game.run_until_stopped().contains("…") }
-
-    page = game.press("")
-    expect page.contains("The guest book: morning {number}")
-    expect game.state.week.page()
-      .all(entry => page.contains(entry.name) and page.contains(guest_book.star_row(entry.stars)))
-    expect game.press("\r ") == page
-    expect page.lines()[23] == "c close the book  ? help  q quit"
-    _ = game.press("c")
-  }
-
-  expect game.press("").contains("{game.state.week.score().stars} of 145 stars")
-  seed = game.state.week.seed
-  expect game.press("\r").contains("evening 1 of 7") and game.state.week.seed == seed + 1
-}
-
-test "the night waits while a dialog is open, and the racks' keys do nothing" {
-  var game = Game()
-  _ = game.press(each(" ?", " ? ", " q"))
-  expect not game.press("f").contains("…")
-  _ = game.wait(1s)
-  expect game.state.night().time == 0 and game.state.night().room.stove.logs == 10
-  _ = game.press(escape)
-  expect game.wait(1s).contains("18:05")
-}
-
-test "the help fits on the screen" {
-  var game = Game()
-  screen = game.press("?")
-  expect help.lines().all(line => screen.contains(line)) and screen.contains("Esc close")
-  expect screen.contains("Leather cools slowly") and screen.contains("the vents as well as a move")
+  expect game.press("ff").contains("A log goes in.") and game.press("f").contains("no room")
+  _ = game.press("rww")
+  expect game.state.night().room.vents == vents.Vents { roof: :ajar, window: :wide }
 }
 
 test "logs fed a minute before the end are gone next evening, as the help says" {
@@ -363,146 +177,100 @@ test "however late the stove is fed, the screens promise just the logs that are 
   expect not promises.is_empty() and promises.all(row => row.contains("in the basket"))
 }
 
-test "the help shows how to turn to its page on gales, and back, and that fits too" {
+// ---- Creaks and other news ----
+
+test "the clock stops when leather creaks" {
   var game = Game()
-  first = game.press("?")
-  expect first.contains("Space next page: gales")
-  screen = game.press(" ")
-  expect more_help.lines().all(line => screen.contains(line))
-  expect screen.contains("Space first page  Esc close") and game.press(" ") == first
-
-  _ = game.press(" ")
-  expect game.press(each(escape, "\r", "?", "q")).contains("PAUSED") and game.state.dialog is none
-  expect game.press("?") == first
+  _ = game.run_until_stopped()
+  _ = game.press("l\rkhhhhh\rff")
+  expect game.run_until_stopped().contains("leather boots. It's too hot there!")
 }
 
-test "the help names s on its first page, and explains shaking on its second" {
-  var game = Game()
-  first = game.press("?")
-  expect first.contains("s               shake") and first.contains("next page: gales and shaking")
-  second = game.press(" ")
-  expect ["throws a tenth", "has room for", "30 minutes"].all(part => second.contains(part))
+// The degrees on each rail of the picture.
+fn rail_readings(screen: Str) -> List<Int> {
+  rails = screen.lines().filter(row => row.contains("━")).join(" ")
+  readings = rails.words().filter_map(word => word.cut_text("°").0.to_int())
+  expect readings.size == 9
+  readings
 }
 
-test "q asks first, once there's something to lose" {
-  var fresh = Game.at_start(), begun = Game()
-  _ = fresh.press("q")
-  expect fresh.session.has_quit()
-  expect begun.press("q").contains("Leave the hut?")
-    and not begun.press("n").contains("Leave the hut?")
-  expect not begun.session.has_quit()
-  _ = begun.press("qy")
-  expect begun.session.has_quit()
+test "a creak asks only for a move while a rail is cool" {
+  var game = Game(seed: 3)
+  _ = game.press("ff")
+  game.run_to(19, 0)
+  screen = game.run_until_stopped()
+  expect rail_readings(screen).min() == 27
+  expect notice_on(screen) == "19:32  A creak from Fay's leather boots. It's too hot there!"
 }
 
-test "the night waits while the terminal is too small, and is centred in a large one" {
-  var game = Game()
-  _ = game.press(" ")
-  game.session.resize(each((79, 24), (80, 23)))
-  expect game.wait(1s).contains("needs a terminal of 80 by 24") and game.state.night().time == 0
-  game.session.resize((100, 30))
-  expect game.wait(1s).lines()[3].starts_with("          The Hut") and game.state.night().time > 0
-}
-
-test "any keys can be pressed at any time" (seed: Int, choices: List<(u8, u8)>) {
-  var game = Game.at_start(seed)
-  keys = "\r\r\r hjklhjklssffrw123?qnc{escape}".char_list()
-  for (key, minutes) in choices.first_items(40) {
-    expect not game.press("{keys[key % keys.size]}").contains("…")
-    for _ in 0..Int(minutes) {
-      if game.state.stage is :night { game.state.pass_minute() }
-    }
-
-    expect game.state.lifted is none or game.state.held() is not none
-  }
-}
-
-test "q asks first in a terminal that's too small, too" {
-  var fresh = Game.at_start(), begun = Game()
-  size = each((79, 24), (40, 5))
-  fresh.session.resize(size)
-  begun.session.resize(size)
-  _ = fresh.press("q")
-  expect fresh.session.has_quit()
-  expect begun.press("q").contains("Leave the hut?") and not begun.session.has_quit()
-  expect begun.press(each("n", escape)).contains("needs a terminal")
-  _ = begun.press("qy")
-  expect begun.session.has_quit()
-}
-
-test "q asks on every page from the first night to the last morning, and not after" {
-  var game = Game()
-  while game.state.stage is not :week_end {
-    expect game.press("q").contains("Leave the hut?") and not game.session.has_quit()
-    _ = game.press("n")
-    if game.state.stage is :night {
-      while game.state.stage is :night { game.state.pass_minute() }
-    } else {
-      game.state.turn_page()
-    }
-  }
-
-  _ = game.press("q")
-  expect game.session.has_quit()
-}
-
-// A game at its first morning's guest book.
-fn Game.at_guest_book() -> Game {
-  var game = Game()
-  while game.state.stage is :night { game.state.pass_minute() }
-  game
-}
-
-test "one n too many after q leaves the guest book open" {
-  var game = Game.at_guest_book()
-  page = game.press("")
-  expect page.contains("The guest book: morning 1") and game.press("qnn") == page
-}
-
-test "c closes the guest book, and a second does nothing" {
-  var game = Game.at_guest_book()
-  evening = game.press("c")
-  expect evening.contains("evening 2 of 7") and game.press("c") == evening
-}
-
-test "c does nothing in the night or in a dialog" {
-  var game = each(Game(), Game.at_guest_book())
-  _ = game.press(
-    if game.state.stage is :night { each("", "\r", "?", "? ", "q") } else { each("?", "? ", "q") }
+test "hot boots that creak on a cool hook are said to be cooling there" {
+  (bay, notice) = each(
+    (Bay.window_low, "19:34  A creak from Fay's leather boots. Still hot, but cooling there."),
+    (Bay.window_high, "19:33  A creak from Fay's leather boots. It's too hot there!"),
   )
-  before = copy game.state
-  _ = game.press("c")
-  expect game.state == before and not game.session.has_quit()
+  var game = Game(seed: 3)
+  _ = game.press("ff")
+  game.run_to(19, 25)
+  game.swap(left_hook(:right_low), left_hook(bay))
+  expect notice_on(game.run_until_stopped()) == notice
+  expect game.state.is_paused and game.state.notice.is_warning
 }
 
-// The keys are those that each screen really listens for, so this covers any that are added.
-test "no key that works the night or a dialog also closes the guest book" {
-  morning = Game.at_guest_book().state
-  var game = Game()
-  (is_morning, keys) = each(
-    (false, ""),
-    (false, " \r"),
-    (false, "?"),
-    (false, "? "),
-    (false, "q"),
-    (true, "?"),
-    (true, "? "),
-    (true, "q"),
-  )
-  if is_morning { game.state = morning }
-  _ = game.press(keys)
-  heard = game.session.active_events()
-  expect heard.has(:key(:escape, :plain))
-  for event in heard {
-    game.state = morning
-    _ = game.press("")
-    game.session.send_event(event)
-    _ = game.press("")
-    expect (event, game.state.stage) == (event, :guest_book)
+test "a creak asks for the vents when no rail is cool, and they and a move save the boots" {
+  var game = Game(seed: 3)
+  (by_window, over_stove) = (left_hook(:window_low), left_hook(:over_stove))
+  _ = game.press("ff")
+  game.run_to(18, 20)
+  game.swap(left_hook(:right_low), by_window)
+  game.run_to(19, 0)
+  _ = game.press("f")
+  game.swap(1, over_stove)
+  screen = game.run_until_stopped()
+  expect rail_readings(screen).min() == 30
+  expect notice_on(screen)
+    == "19:41  A creak from Jon's leather boots. No hook is cool. Open the vents!"
+
+  game.swap(over_stove, by_window + 1)
+  _ = game.press("rrww")
+  game.run_to(21, 30)
+  expect game.inspect(by_window + 1).contains("Jon's leather boots")
+  expect game.state.night().room.hooks[by_window + 1]?.strain_percent() == 45
+}
+
+test "when two things creak in one minute, both are named" {
+  walkers = ["Ada", "Ben"].map(name => new_walker(name, gear: [:leather_boots]))
+  var game = Game.on(night_of(walkers, :fog))
+  for hook in 0..2 { game.swap(hook, left_hook(:over_stove) + hook) }
+
+  _ = game.press("ff")
+  notice = notice_on(game.run_until_stopped())
+  expect notice.contains("Ada's") and notice.contains("Ben's") and notice.count("boots") == 2
+  expect not notice.contains("…")
+}
+
+test "the clock runs on if boots creak as their owner walks off in them" {
+  var game = Game(seed: 112)
+  _ = game.press("rrww")
+  game.run_to(4, 0)
+  while game.state.night().time < at_time(7) {
+    for _ in 0..3 { game.state.feed_stove() }
+    game.state.is_paused = false
+    game.state.pass_minute()
   }
+
+  expect notice_on(game.press("")) == "07:00  Hal sets off: ★★★☆☆"
+  expect not game.state.notice.is_warning and not game.state.is_paused
 }
 
-fn notice_on(screen: Str) -> Text { screen.lines()[22].trim() }
+test "when five walkers leave in one minute, all are named" {
+  early = ["Ben", "Cai", "Dov", "Eva", "Fay"].map(name => new_walker(name, leaves: 1, gear: []))
+  var game = Game.on(night_of([new_walker("Ada", gear: [])] + early, :fog))
+  game.state.pass_minute()
+  notice = notice_on(game.press(""))
+  expect early.all(walker => notice.contains(walker.name)) and not notice.contains("…")
+}
+
+// ---- Shaking ----
 
 // The inspector's percents: outside, inside and, for leather, strain.
 fn layer_readings(screen: Str) -> List<Int> {
@@ -617,8 +385,265 @@ test "neither a shake nor a refusal stops a running clock, or holds it up" {
   expect game.state.night().time == 5 and not game.state.is_paused
 }
 
+// ---- The readings under the picture ----
+
+test "the panels show who's in, who's due, and both layers of the chosen thing" {
+  var game = Game()
+  screen = game.press("l")
+  [first, second] = game.state.night().evening.walkers else panic("the first night has two")
+  expect screen.contains("{first.name} off {clock(first.leaves)}  socks {first.wetness / 10}")
+  expect screen.contains("{second.name} off {clock(second.leaves)}  due in at")
+  expect ["outside ■", "inside  ■", "strain  ·", "10 logs left", "roof vent shut"].all(
+    part => screen.contains(part)
+  )
+  expect game.press("hhh").contains("An empty hook")
+}
+
+test "the inspector blames the cold for socks by the window, in air that has room" {
+  var game = Game(seed: 3)
+  game.swap(0, left_hook(:window_low))
+  game.run_to(19, 49)
+  screen = game.inspect(left_hook(:window_low))
+  expect screen.contains("Jon's wool socks, at 17°")
+  expect screen.contains("Air by the window: 24°, 59% full")
+  expect screen.contains("Too cold to dry in this air.")
+}
+
+test "the inspector blames the air by the door as it fills, until water settles" {
+  var game = Game(seed: 3)
+  for (hour, minute, hook, thing, full, said) in [
+    (20, 10, 0, "Jon's wool socks", 76, "Hardly drying. The air's too full."),
+    (21, 0, 1, "Jon's leather boots", 99, "Hardly drying. The air's too full."),
+    (21, 0, 0, "Jon's wool socks", 99, "Water is settling on it."),
+  ] {
+    game.run_to(hour, minute)
+    screen = game.inspect(hook)
+    expect [thing, "Air by the door:", said].all(part => screen.contains(part))
+    expect screen.contains(", {full}% full")
+  }
+}
+
+test "the water on the screen adds up, all night" {
+  var game = Game()
+  _ = game.press("r")
+  while not game.state.night().is_over() {
+    line = game.run_until_stopped().lines().first_where(row => row.contains(" g = "))
+      else panic("there's no account")
+    grams = line.words().filter_map(word => word.to_int())
+    expect grams.size == 6 and grams[0] == grams[1..].sum()
+    if game.state.stage is :night {
+      expect line.trim() == Account.of(game.state.night().room).line()
+    }
+  }
+}
+
+test "once the vents are shut, vented stands still, and packed moves only as someone leaves" {
+  var game = Game()
+  _ = game.press("rff")
+  for _ in 0..120 { game.state.pass_minute() }
+
+  _ = game.press("rr")
+  while not game.state.night().is_over() {
+    before = Account.of(game.state.night().room)
+    game.state.pass_minute()
+    night = game.state.night()
+    after = Account.of(night.room)
+    expect before.vented > 0 and after.vented == before.vented
+    expect (after.packed != before.packed)
+      == night.evening.walkers.any(walker => walker.leaves == night.time)
+  }
+}
+
 test "the line of keys names s with all the others, and fits" {
   var game = Game()
-  expect game.press("").lines()[23]
+  expect keys_on(game.press(""))
     == "arrows choose  Enter lift  s shake  Space run/pause  1 2 3 speed  ? help  q quit"
+}
+
+// ---- The evening's page and the guest book ----
+
+test "the evening's page names each walker's times and gear" {
+  var game = Game.at_start()
+  screen = game.press("")
+  expect screen.contains("Tonight: drizzle, 6°. You have 10 logs.")
+  for walker in game.state.night().evening.walkers {
+    expect screen.contains(
+      "{walker.name}     {clock(walker.arrives)}    {clock(walker.leaves)}   {walker.gear[0].title},"
+    )
+  }
+}
+
+test "one n too many after q leaves the guest book open" {
+  var game = Game.at_guest_book()
+  page = game.press("")
+  expect page.contains("The guest book: morning 1") and game.press("qnn") == page
+}
+
+test "c closes the guest book, and a second does nothing" {
+  var game = Game.at_guest_book()
+  evening = game.press("c")
+  expect evening.contains("evening 2 of 7") and game.press("c") == evening
+}
+
+test "c does nothing in the night or in a dialog" {
+  var game = each(Game(), Game.at_guest_book())
+  _ = game.press(
+    if game.state.stage is :night { each("", "\r", "?", "? ", "q") } else { each("?", "? ", "q") }
+  )
+  before = copy game.state
+  _ = game.press("c")
+  expect game.state == before and not game.session.has_quit()
+}
+
+// The keys are those that each screen really listens for, so this covers any that are added.
+test "no key that works the night or a dialog also closes the guest book" {
+  morning = Game.at_guest_book().state
+  var game = Game()
+  (is_morning, keys) = each(
+    (false, ""),
+    (false, " \r"),
+    (false, "?"),
+    (false, "? "),
+    (false, "q"),
+    (true, "?"),
+    (true, "? "),
+    (true, "q"),
+  )
+  if is_morning { game.state = morning }
+  _ = game.press(keys)
+  heard = game.session.active_events()
+  expect heard.has(:key(:escape, :plain))
+  for event in heard {
+    game.state = morning
+    _ = game.press("")
+    game.session.send_event(event)
+    _ = game.press("")
+    expect (event, game.state.stage) == (event, :guest_book)
+  }
+}
+
+// ---- The help and other dialogs ----
+
+test "the night waits while a dialog is open, and the racks' keys do nothing" {
+  var game = Game()
+  _ = game.press(each(" ?", " ? ", " q"))
+  expect not game.press("f").contains("…")
+  _ = game.wait(1s)
+  expect game.state.night().time == 0 and game.state.night().room.stove.logs == 10
+  _ = game.press(escape)
+  expect game.wait(1s).contains("18:05")
+}
+
+test "the help fits on the screen" {
+  var game = Game()
+  screen = game.press("?")
+  expect help.lines().all(line => screen.contains(line)) and screen.contains("Esc close")
+  expect screen.contains("Leather cools slowly") and screen.contains("the vents as well as a move")
+}
+
+test "the help shows how to turn to its page on gales, and back, and that fits too" {
+  var game = Game()
+  first = game.press("?")
+  expect first.contains("Space next page: gales")
+  screen = game.press(" ")
+  expect more_help.lines().all(line => screen.contains(line))
+  expect screen.contains("Space first page  Esc close") and game.press(" ") == first
+
+  _ = game.press(" ")
+  expect game.press(each(escape, "\r", "?", "q")).contains("PAUSED") and game.state.dialog is none
+  expect game.press("?") == first
+}
+
+test "the help names s on its first page, and explains shaking on its second" {
+  var game = Game()
+  first = game.press("?")
+  expect first.contains("s               shake") and first.contains("next page: gales and shaking")
+  second = game.press(" ")
+  expect ["throws a tenth", "has room for", "30 minutes"].all(part => second.contains(part))
+}
+
+// ---- Quitting ----
+
+test "q asks first, once there's something to lose" {
+  var fresh = Game.at_start(), begun = Game()
+  _ = fresh.press("q")
+  expect fresh.session.has_quit()
+  expect begun.press("q").contains("Leave the hut?")
+    and not begun.press("n").contains("Leave the hut?")
+  expect not begun.session.has_quit()
+  _ = begun.press("qy")
+  expect begun.session.has_quit()
+}
+
+test "q asks on every page from the first night to the last morning, and not after" {
+  var game = Game()
+  while game.state.stage is not :week_end {
+    expect game.press("q").contains("Leave the hut?") and not game.session.has_quit()
+    _ = game.press("n")
+    if game.state.stage is :night { game.finish_night() } else { game.state.turn_page() }
+  }
+
+  _ = game.press("q")
+  expect game.session.has_quit()
+}
+
+// ---- The terminal's size ----
+
+test "the night waits while the terminal is too small, and is centred in a large one" {
+  var game = Game()
+  _ = game.press(" ")
+  game.session.resize(each((79, 24), (80, 23)))
+  expect game.wait(1s).contains("needs a terminal of 80 by 24") and game.state.night().time == 0
+  game.session.resize((100, 30))
+  expect game.wait(1s).lines()[3].starts_with("          The Hut") and game.state.night().time > 0
+}
+
+test "q asks first in a terminal that's too small, too" {
+  var fresh = Game.at_start(), begun = Game()
+  size = each((79, 24), (40, 5))
+  fresh.session.resize(size)
+  begun.session.resize(size)
+  _ = fresh.press("q")
+  expect fresh.session.has_quit()
+  expect begun.press("q").contains("Leave the hut?") and not begun.session.has_quit()
+  expect begun.press(each("n", escape)).contains("needs a terminal")
+  _ = begun.press("qy")
+  expect begun.session.has_quit()
+}
+
+// ---- A whole week ----
+
+// Text that has no room ends in an ellipsis.
+test "a whole week can be played, and nothing on any screen is cut off" {
+  var game = Game.at_start(each(1..=3))
+  for number in 1..=7 {
+    expect game.press("").contains("evening {number} of 7") and not game.press("").contains("…")
+    expect not game.press("\r").contains("…")
+    while game.state.stage is :night { expect not game.run_until_stopped().contains("…") }
+
+    page = game.press("")
+    expect page.contains("The guest book: morning {number}")
+    expect game.state.week.page()
+      .all(entry => page.contains(entry.name) and page.contains(guest_book.star_row(entry.stars)))
+    expect game.press("\r ") == page
+    expect keys_on(page) == "c close the book  ? help  q quit"
+    _ = game.press("c")
+  }
+
+  expect game.press("").contains("{game.state.week.score().stars} of 145 stars")
+  seed = game.state.week.seed
+  expect game.press("\r").contains("evening 1 of 7") and game.state.week.seed == seed + 1
+}
+
+test "any keys can be pressed at any time" (seed: Int, choices: List<(u8, u8)>) {
+  var game = Game.at_start(seed)
+  keys = "\r\r\r hjklhjklssffrw123?qnc{escape}".char_list()
+  for (key, minutes) in choices.first_items(40) {
+    expect not game.press("{keys[key % keys.size]}").contains("…")
+    for _ in 0..Int(minutes) {
+      if game.state.stage is :night { game.state.pass_minute() }
+    }
+
+    expect game.state.lifted is none or game.state.held() is not none
+  }
 }
