@@ -1,4 +1,5 @@
 // A Session runs the view with no terminal.
+import ./cells { cells_in }
 import ./evening { at_time }
 import ./gear
 import ./guest_book
@@ -35,12 +36,16 @@ fn Game.at_guest_book() -> Game {
   game
 }
 
+fn Game.render(edit self) -> tui.Frame {
+  @session.render((edit provider) => with ui.View = edit provider {
+    show(edit @state, :true_color)
+  })
+}
+
 // Returns the screen after these keys.
 fn Game.press(edit self, keys: Str) -> Text {
   @session.send_keys(keys, uses_alt: false)
-  @session
-    .render((edit provider) => with ui.View = edit provider { show(edit @state, :true_color) })
-    .text()
+  @render().text()
 }
 
 fn Game.wait(edit self, time: Duration) -> Text {
@@ -79,9 +84,16 @@ fn Game.inspect(edit self, hook: Hook) -> Text {
 
 fn Game.kind_on(self, hook: Int) -> gear.Kind? { @state.night().room.hooks[hook]?.kind }
 
+fn header_on(screen: Str) -> Text { screen.lines()[0] }
 fn notice_on(screen: Str) -> Text { screen.lines()[22].trim() }
-
 fn keys_on(screen: Str) -> Text { screen.lines()[23] }
+
+// The inspector's percents: outside, inside and, for leather, strain.
+fn layer_readings(screen: Str) -> List<Int> {
+  screen.lines()
+    .filter(row => ["outside ", "inside  ", "strain  "].any(title => row.contains(title)))
+    .filter_map(row => (try row.words().last()).trim_suffix("%").to_int())
+}
 
 // ---- The clock ----
 
@@ -100,6 +112,20 @@ test "1, 2 and 3 run the night at three speeds" {
   _ = game.press(key)
   _ = game.wait(1s)
   expect game.state.night().time == minutes
+}
+
+test "the top line shows the speed, which the next night keeps, though it opens paused by the door" {
+  var game = Game(seed: 3)
+  for (key, arrows) in [(" ", 2), ("1", 1), ("3", 3)] {
+    expect header_on(game.press(key)).count("▶") == arrows
+  }
+
+  expect game.press("k").contains("Air over the door:")
+  game.finish_night()
+  screen = game.press("c\r")
+  expect header_on(screen).contains("Night 2 of 7") and header_on(screen).contains("PAUSED")
+  expect screen.contains("Cai's wool socks, at") and screen.contains("Air by the door:")
+  expect header_on(game.press(" ")).count("▶") == 3
 }
 
 test "the clock stops for an arrival, and for a fire that has gone out" {
@@ -131,6 +157,26 @@ test "Esc lets go, and an empty hook has nothing to pick up" {
   expect game.state.night().room.hooks == before
 }
 
+test "Enter twice on one thing leaves the screen just as it was" {
+  var game = Game(seed: 3)
+  before = game.render().runs()
+  expect game.press("\r").contains("Holding Jon's wool socks:")
+  _ = game.press("\r")
+  expect game.render().runs() == before
+}
+
+test "a thing that's held dries as if it weren't" {
+  var holding = Game(seed: 3), idle = Game(seed: 3)
+  _ = holding.press("\r")
+  holding.run_to(19, 0)
+  idle.run_to(19, 0)
+  expect holding.state.night().room == idle.state.night().room
+
+  screen = holding.press("")
+  expect screen.contains("Jon's wool socks, at 19°") and layer_readings(screen) == [56, 72]
+  expect keys_on(screen).starts_with("Holding Jon's wool socks:")
+}
+
 test "a walker takes a thing even from the keeper's hands" {
   var game = Game()
   _ = game.press("\r")
@@ -145,6 +191,18 @@ test "f feeds the stove until it's full, and r and w turn the vents" {
   expect game.press("ff").contains("A log goes in.") and game.press("f").contains("no room")
   _ = game.press("rww")
   expect game.state.night().room.vents == vents.Vents { roof: :ajar, window: :wide }
+}
+
+test "with no logs and no room in the stove either, f says that the basket is empty" {
+  var game = Game(seed: 3)
+  while game.state.night().time < at_time(0, 30) {
+    for _ in 0..3 { game.state.feed_stove() }
+    game.state.pass_minute()
+  }
+
+  stove = game.state.night().room.stove
+  expect stove.logs == 0 and stove.fuel > 2000
+  expect notice_on(game.press("f")) == "00:30  The log basket is empty."
 }
 
 test "logs fed a minute before the end are gone next evening, as the help says" {
@@ -272,13 +330,6 @@ test "when five walkers leave in one minute, all are named" {
 
 // ---- Shaking ----
 
-// The inspector's percents: outside, inside and, for leather, strain.
-fn layer_readings(screen: Str) -> List<Int> {
-  screen.lines()
-    .filter(row => ["outside ", "inside  ", "strain  "].any(title => row.contains(title)))
-    .filter_map(row => (try row.words().last()).trim_suffix("%").to_int())
-}
-
 test "s shakes Jon's coat, socks and boots, and the coat waits 30 minutes wherever it's hung" {
   var game = Game(seed: 3)
   var screen = game.press("k")
@@ -385,6 +436,45 @@ test "neither a shake nor a refusal stops a running clock, or holds it up" {
   expect game.state.night().time == 5 and not game.state.is_paused
 }
 
+// ---- The picture ----
+
+test "the chimney has a puff of smoke for each log in the stove" {
+  var game = Game(seed: 3)
+  for (key, chimney) in [("", "█▒"), ("f", "█▒░"), ("f", "█▒░░")] {
+    sky = game.press(key).lines()[1]
+    expect sky.contains(chimney) and sky.count("░") == chimney.count("░")
+  }
+}
+
+test "the wider a vent is, the more ripples it has" {
+  var game = Game(seed: 3)
+  for (key, in_sky, rows_of_wall) in [
+    ("", 0, 0),
+    ("r", 1, 0),
+    ("r", 2, 0),
+    ("w", 2, 2),
+    ("w", 2, 4),
+  ] {
+    screen = game.press(key)
+    expect screen.lines()[1].count("≈") == in_sky
+    expect screen.lines()[2..].count(row => row.starts_with("≈")) == rows_of_wall
+  }
+}
+
+test "the roof, the floor, the window, the stone wall and the door have their own colours" {
+  ((left, top, across, down), color, background) = each(
+    ((0, 2, 50, 1), tui.Color.rgb(120, 85, 55), tui.Color.rgb(85, 58, 38)),
+    ((0, 13, 80, 1), tui.Color.rgb(120, 85, 55), tui.Color.rgb(85, 58, 38)),
+    ((0, 3, 2, 10), tui.Color.rgb(170, 215, 255), tui.Color.rgb(35, 60, 105)),
+    ((77, 3, 3, 5), tui.Color.rgb(170, 195, 225), tui.Color.rgb(105, 105, 115)),
+    ((77, 8, 3, 5), tui.Color.rgb(170, 195, 225), tui.Color.rgb(85, 58, 38)),
+  )
+  var game = Game(seed: 3)
+  for cell in cells_in(game.render(), left, top, across, down) {
+    expect cell.style == Style { color, background }
+  }
+}
+
 // ---- The readings under the picture ----
 
 test "the panels show who's in, who's due, and both layers of the chosen thing" {
@@ -471,6 +561,12 @@ test "the evening's page names each walker's times and gear" {
       "{walker.name}     {clock(walker.arrives)}    {clock(walker.leaves)}   {walker.gear[0].title},"
     )
   }
+}
+
+test "the hut opens with a word on how to begin" {
+  var game = Game.at_start(3)
+  expect notice_on(game.press("\r"))
+    == "18:00  The first walker is in. Arrange the racks, then press Space to run."
 }
 
 test "one n too many after q leaves the guest book open" {
@@ -633,6 +729,48 @@ test "a whole week can be played, and nothing on any screen is cut off" {
   expect game.press("").contains("{game.state.week.score().stars} of 145 stars")
   seed = game.state.week.seed
   expect game.press("\r").contains("evening 1 of 7") and game.state.week.seed == seed + 1
+}
+
+// Goes from one evening's page to the next, running the night fast and doing nothing else.
+fn Game.idle_for_a_night(edit self) -> Text {
+  _ = @press("\r3")
+  @finish_night()
+  @press("c")
+}
+
+test "the last evenings of an idle week say what's to come, and it ends with a star a walker" {
+  var game = Game.at_start(3)
+  for _ in 0..4 { _ = game.idle_for_a_night() }
+
+  sixth = game.idle_for_a_night()
+  expect sixth.contains("evening 6 of 7") and sixth.contains("To come: mild fog.")
+  seventh = game.idle_for_a_night()
+  expect seventh.contains("evening 7 of 7") and not seventh.contains("To come")
+  expect seventh.contains("So far you have 23 of 115 stars.")
+  expect game.idle_for_a_night().contains("29 of 145 stars")
+}
+
+fn Game.at_week_end() -> Game {
+  var game = Game.at_start(3)
+  for _ in 0..7 { _ = game.idle_for_a_night() }
+  game
+}
+
+test "Enter or q closes the help over the last page, and one more q quits without asking" {
+  var game = Game.at_week_end()
+  page = game.press("")
+  expect page.contains("The end of the week")
+    and game.press("?").contains("Keeping the drying room")
+  expect game.press(each("\r", "q")) == page and not game.session.has_quit()
+  _ = game.press("q")
+  expect game.session.has_quit()
+}
+
+test "Enter on the last page starts the next seed's week, at the steady speed" {
+  var game = Game.at_week_end(), next = Game.at_start(4)
+  _ = game.press(each("", "?\r", "?q"))
+  expect game.state.pace == :fast and game.press("\r") == next.press("")
+  expect header_on(game.press("\r ")).count("▶") == 2
 }
 
 test "any keys can be pressed at any time" (seed: Int, choices: List<(u8, u8)>) {
