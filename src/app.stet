@@ -2,12 +2,10 @@
 import ./air { gram }
 import ./cursor { Direction }
 import ./evening { clock }
-import ./gear { Item, safe_for_leather }
-import ./guest_book
+import ./gear { Item }
+import ./news
 import ./night { Event, Night, passes_a_quarter }
-import ./plan { Bay, Hook, bay_of, hook_count }
-import ./room { Room }
-import ./vents { Vent }
+import ./plan { Hook, hook_count }
 import ./week { Week }
 
 // How long each of the night's minutes takes.
@@ -18,9 +16,6 @@ pub table Pace | beat: Duration | mark: Str {
 }
 
 pub data Notice { text: Text, is_warning: Bool = false }
-
-// What's left of the screen's 80 columns after a notice's time.
-const news_width = 73
 
 pub type Stage = evening | night | guest_book | week_end
 
@@ -93,7 +88,7 @@ pub fn App.shake(edit self) {
   }
 
   item = @night().room.hooks[@cursor] else return
-  title = title_of(@night(), item)
+  title = @night().title_of(item)
   thrown = @week.tonight.shake(@cursor) catch refusal {
     return @announce("{title} can be shaken again at {clock(refusal.next_shake)}.", true)
   }
@@ -150,7 +145,7 @@ pub fn App.pass_minute(edit self) {
   told = events.sorted_by(event => not needs_keeper(@night(), event))
   if needs_keeper(@night(), told[0]) { @is_paused = true }
   is_warning = events.any(event => event is :creaked(_, _) | :cracked(_) | :fire_went_out)
-  @announce(news(@night(), told), is_warning)
+  @announce(news.line(@night(), told), is_warning)
 }
 
 fn App.announce(edit self, text: Str, is_warning: Bool) {
@@ -164,100 +159,4 @@ fn needs_keeper(night: Night, event: Event) -> Bool {
     :fire_went_out => night.room.stove.logs > 0
     :left(_) | :cracked(_) => false
   }
-}
-
-// No rail is cool enough to move leather to, and the vents could let out more heat. The hearth has
-// no rail.
-fn needs_vents(room: Room) -> Bool {
-  claim result
-    == ((room.vents.roof != :wide or room.vents.window != :wide)
-      and every hook in 0..hook_count { room.warmth_at(bay_of(hook)) / 1000 >= 30 })
-
-  Bay.all.all(bay => bay is :hearth or room.warmth_at(bay) >= safe_for_leather)
-    and Vent.all.any(vent => room.vents.opening(vent) != :wide)
-}
-
-pub fn title_of(night: Night, item: Item) -> Text {
-  "{night.owner_of(item).name}'s {item.kind.title}"
-}
-
-// One line for a minute's events: in full if there's room, or else briefly for as many as fit.
-fn news(night: Night, events: [Event]) -> Text {
-  claim result.char_count() <= 73
-
-  // No other news crowds out the call for the vents, and it's never added without need.
-  spec is_called_for = events.any(event => event is :creaked(_, _)) and needs_vents(night.room)
-  claim if is_called_for { result.contains("Open the vents!") }
-  claim if result.ends_with("Open the vents!") { is_called_for }
-
-  in_full = events.map(event => describe(night, event)).join(" ")
-  if in_full.char_count() <= news_width { return in_full }
-
-  mentions = events.map(event => mention(night, event))
-  has_creak = events.any(event => event is :creaked(_, _))
-  advice = if has_creak and needs_vents(night.room) { " Open the vents!" } else { "" }
-  var line = mentions.join(" ") + advice, untold = 0
-  while line.char_count() > news_width {
-    invariant if advice.is_empty() {
-      not line.ends_with("vents!")
-    } else {
-      line.ends_with("Open the vents!")
-    }
-
-    untold += 1
-    line = "{mentions[..mentions.size - untold].join(" ")} +{untold} more{advice}"
-  }
-
-  line
-}
-
-fn describe(night: Night, event: Event) -> Text {
-  // These, and the claims of `mention`, settle how a joined line of news ends.
-  claim result.ends_with("vents!") == (event is :creaked(_, _) and needs_vents(night.room))
-  claim result.size >= "vents!".size
-
-  // A creak never sends the keeper away from a cool rail, or soothes them about a hot one.
-  claim if event is :creaked(_, hook) {
-    if night.room.warmth_at(bay_of(hook)) / 1000 < 30 {
-      result.ends_with("Still hot, but cooling there.")
-    } else if needs_vents(night.room) {
-      result.ends_with("No hook is cool. Open the vents!")
-    } else {
-      result.ends_with("It's too hot there!")
-    }
-  }
-
-  match event {
-    :arrived(walker) => "{walker.name} comes in dripping, and will leave at {clock(walker.leaves)}."
-    :left(departure) =>
-      "{departure.walker.name} sets off: {guest_book.star_row(guest_book.entry(departure).stars)}"
-    :creaked(item, _) if needs_vents(night.room) =>
-      "A creak from {title_of(night, item)}. No hook is cool. Open the vents!"
-    :creaked(item, hook) if night.room.warmth_at(bay_of(hook)) < safe_for_leather =>
-      "A creak from {title_of(night, item)}. Still hot, but cooling there."
-    :creaked(item, _) => "A creak from {title_of(night, item)}. It's too hot there!"
-    :cracked(item) => "Crack! That was {title_of(night, item)}."
-    :fire_went_out => "The fire has gone out."
-    :gale_moved(vent) => gale_notice(vent)
-  }
-}
-
-fn mention(night: Night, event: Event) -> Text {
-  claim not result.ends_with("vents!")
-  claim result.size >= "vents!".size
-
-  match event {
-    :arrived(walker) => "{walker.name} is in."
-    :left(departure) => "{departure.walker.name} sets off."
-    :creaked(item, _) => "{night.owner_of(item).name}'s {item.kind.shape} creaked!"
-    :cracked(item) => "{night.owner_of(item).name}'s {item.kind.shape} cracked!"
-    :fire_went_out => "The fire is out."
-    :gale_moved(vent) => gale_notice(vent)
-  }
-}
-
-table gale_notice(vent: Vent?) -> Str {
-  some(:roof)   => "The gale is on the roof vent."
-  some(:window) => "The gale is on the window."
-  none          => "The gale has dropped."
 }

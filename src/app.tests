@@ -3,7 +3,9 @@ import ./chores { meddle }
 import ./evening { Evening, Walker, Weather, at_time, max_party }
 import ./gale { Gale }
 import ./gear { Kind }
-import ./night { set_rail }
+import ./news { coolest_rail }
+import ./plan { Bay }
+import ./room { Room }
 import ./samples { left_hook, new_walker, night_of, random_night }
 
 // The game with the hut just opened on this night.
@@ -226,79 +228,6 @@ test "whoever leaves in the minute that their leather creaks, it isn't news" (
   expect state.is_paused == walkers.any(walker => walker.arrives == time)
 }
 
-// What the coolest hook's rail reads.
-fn coolest_rail(room: Room) -> Int {
-  List.filled_by(hook_count, hook => room.warmth_at(Bay.all[hook / 2]) / 1000).sorted()[0]
-}
-
-// A full party's night, with the vents shut, in the first minute that no rail reads under
-// `degrees`.
-fn night_warmed_to(degrees: Int) -> Night {
-  walkers = ["Jon", "Fay", "Ada", "Ben", "Cai", "Dov"].map(name => new_walker(name, gear: []))
-  hot_night(walkers, night => coolest_rail(night.room) == degrees).week.tonight
-}
-
-fn boots_of(owner: Size) -> Item { Item.new(:leather_boots, owner, 850, 40_000) }
-
-fn creak_of(owner: Size, bay: Bay = :over_stove) -> Event {
-  :creaked(boots_of(owner), left_hook(bay))
-}
-
-test "a creak's advice goes by its own rail, from a reading of 30°" {
-  (own, other, advice) = each(
-    (29_900, 30_000, "Still hot, but cooling there."),
-    (29_999, 29_000, "Still hot, but cooling there."),
-    (30_000, 29_900, "It's too hot there!"),
-    (30_000, 30_000, "No hook is cool. Open the vents!"),
-  )
-  var night = night_warmed_to(30)
-  for bay in Bay.all { set_rail(edit night, bay, 30_000) }
-  set_rail(edit night, :door_low, own)
-  set_rail(edit night, :window_low, other)
-  expect news(night, [creak_of(0, :door_low)]) == "A creak from Jon's leather boots. {advice}"
-}
-
-test "told briefly, a creak on a cool rail has the same words as any other" {
-  expect news(night_warmed_to(29), [creak_of(0, :window_low), creak_of(1)])
-    == "Jon's boots creaked! Fay's boots creaked!"
-}
-
-test "a brief line asks for the vents once, if no rail is under 30° and a vent isn't wide" {
-  (degrees, roof_turns, window_turns) = (each(29, 30), each(0..=2), each(0..=2))
-  var night = night_warmed_to(degrees)
-  for _ in 0..roof_turns { night.turn_vent(:roof) }
-  for _ in 0..window_turns { night.turn_vent(:window) }
-  line = news(night, [creak_of(0), creak_of(1)])
-  if degrees == 29 or (roof_turns, window_turns) == (2, 2) {
-    expect line == "Jon's boots creaked! Fay's boots creaked!"
-  } else {
-    expect line == "Jon's boots creaked! Fay's boots creaked! Open the vents!"
-  }
-}
-
-test "the call for the vents comes after the count, and more is counted to make room for it" {
-  creaks = List.filled_by(4, owner => creak_of(owner))
-  expect news(night_warmed_to(29), creaks)
-    == "Jon's boots creaked! Fay's boots creaked! Ada's boots creaked! +1 more"
-  expect news(night_warmed_to(30), creaks)
-    == "Jon's boots creaked! Fay's boots creaked! +2 more Open the vents!"
-  expect news(night_warmed_to(30), creaks[..3])
-    == "Jon's boots creaked! Fay's boots creaked! +1 more Open the vents!"
-}
-
-test "there's room to call for the vents, even if every hook creaks as the fire goes out" {
-  creaks = List.filled_by(hook_count, hook => creak_of(hook % max_party))
-  expect news(night_warmed_to(30), [Event.fire_went_out] + creaks)
-    == "The fire is out. Jon's boots creaked! +17 more Open the vents!"
-}
-
-test "only a creak calls for the vents" {
-  night = night_warmed_to(30)
-  cracks = List.filled_by(3, owner => Event.cracked(boots_of(owner)))
-  expect news(night, cracks[..1]) == "Crack! That was Jon's leather boots."
-  expect news(night, cracks) == "Jon's boots cracked! Fay's boots cracked! Ada's boots cracked!"
-}
-
 test "however a night is kept, a notice fits, and asks for the vents just when a creak needs them" (
   seed: u32,
   weather: Weather,
@@ -346,16 +275,6 @@ test "wherever leather is moved before it creaks, the advice agrees with that ra
     expect text.contains("Still hot, but cooling there.") == (reading < 30)
     expect reading >= 30 or not text.contains("too hot")
   }
-}
-
-test "the gale's notice is first and whole, and a creak still calls for the vents" {
-  (gale, creak) = (Event.gale_moved(:roof), creak_of(0))
-  expect news(night_warmed_to(29), [gale, creak])
-    == "The gale is on the roof vent. Jon's boots creaked!"
-  expect news(night_warmed_to(30), [gale, creak])
-    == "The gale is on the roof vent. Jon's boots creaked! Open the vents!"
-  expect news(night_warmed_to(30), [gale, creak, creak_of(1)])
-    == "The gale is on the roof vent. +2 more Open the vents!"
 }
 
 // With no logs, the fire is out long before the gale.

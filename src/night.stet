@@ -97,6 +97,8 @@ pub fn Night.is_over(self) -> Bool {
 
 pub fn Night.owner_of(self, item: Item) -> read Walker { @evening.walkers[item.owner] }
 
+pub fn Night.title_of(self, item: Item) -> Text { "{@owner_of(item).name}'s {item.kind.title}" }
+
 pub fn Night.feed_stove(edit self) {
   claim fails == (old @room.stove.logs == 0 or old @room.stove.fuel > 2000)
   claim @room.stove.logs == old @room.stove.logs - if fails { 0 } else { 1 }

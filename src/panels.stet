@@ -2,7 +2,6 @@
 import extra/term_ui as ui
 import extra/tui { Color, Run, Style }
 import ./air { Air, capacity, degree }
-import ./app
 import ./evening { Walker, clock, max_party }
 import ./gear { Dryness, Item, dryness_at }
 import ./guest_book
@@ -98,7 +97,7 @@ fn inspector(night: Night, hook: Hook) {
   hung = night.room.hooks[hook]
   ui.label(
     if hung is some(item) {
-      "{app.title_of(night, item)}, at {item.temperature / degree}°"
+      "{night.title_of(item)}, at {item.temperature / degree}°"
     } else {
       "An empty hook"
     },

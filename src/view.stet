@@ -189,7 +189,7 @@ fn header(state: App) {
 fn key_line(state: App) {
   if state.held() is some(item) {
     ui.label(
-      "Holding {app.title_of(state.night(), item)}:  arrows choose  Enter hang or swap  Esc let go",
+      "Holding {state.night().title_of(item)}:  arrows choose  Enter hang or swap  Esc let go",
       style: Style { color: :yellow },
     )
   } else {
