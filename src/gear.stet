@@ -23,6 +23,7 @@ pub const safe_for_leather = 30 * degree
 
 // An hour at 10° too warm cracks leather that's sodden inside and dry outside.
 const strain_that_cracks = 60 * 10 * degree
+const strain_that_creaks = strain_that_cracks / 4
 
 // Fibres hold on to their last water. Below this share, a surface dries more and more slowly.
 const clinging_share = 200
@@ -87,6 +88,8 @@ pub fn Item.core_percent(self) -> Int { @core_share() / 10 }
 // A thing is as wet as its wetter layer.
 pub fn Item.wet_percent(self) -> Int { max(@surface_percent(), @core_percent()) }
 pub fn Item.dryness(self) -> Dryness { dryness_at(@wet_percent()) }
+
+pub fn Item.has_creaked(self) -> Bool { @strain >= strain_that_creaks }
 
 pub fn Item.is_cracked(self) -> Bool {
   claim result == (@kind.is_leather and @strain >= 600_000)

@@ -18,9 +18,6 @@ pub type Event =
   | fire_went_out
   | gale_moved(Vent?)  // It's on this vent now, or else it has dropped.
 
-// Leather creaks when it's this many percent of the way to cracking.
-const creaking_percent = 25
-
 // Gear comes in half way between the weather's temperature and its wearer's.
 const wearer_temperature = 20_000
 
@@ -176,10 +173,9 @@ pub fn Night.pass_minute(edit self) -> List<Event> {
   @time += 1
   @room.set_gust(@evening.gust_at(@time))
 
-  // A crack costs stars even as its owner leaves, but a creak matters only for what stays behind.
   heard = noises(before, @room)
   at_door = use_door(edit @room, edit @departures, @evening.walkers, @time)
-  heard + creaks(before, @room) + at_door
+  heard.filter(noise => still_matters(noise, @room)) + at_door
 }
 
 spec fn stays(hung: Item?, walkers: [Walker], time: Int) -> Bool {
@@ -191,24 +187,14 @@ pub spec fn passes_a_quarter(earlier: Item?, later: Item?) -> Bool {
   (earlier, later) is (some(was), some(item)) and was.strain < 150_000 <= item.strain
 }
 
+// All that the keeper hears between two minutes.
 fn noises(before: Room, after: Room) -> List<Event> {
   claim result.has(:fire_went_out) == (before.stove.fuel > 0 and after.stove.fuel == 0)
   claim if after.gust != before.gust { result.first() == :gale_moved(after.gust?.vent) }
-  claim every event in result { event is not :creaked(_, _) }
-
-  var events = List<Event>()
-  if after.gust != before.gust { events.push(:gale_moved(after.gust?.vent)) }
-  if before.stove.fuel > 0 and after.stove.fuel == 0 { events.push(:fire_went_out) }
-  for hook in 0..hook_count {
-    (some(was), some(item)) = (before.hooks[hook], after.hooks[hook]) else continue
-    if item.is_cracked() and not was.is_cracked() { events.push(:cracked(item)) }
+  claim every event in result {
+    if event is :creaked(item, hook) { after.hooks[hook] == item }
   }
 
-  events
-}
-
-fn creaks(before: Room, after: Room) -> List<Event> {
-  claim every event in result { event is :creaked(item, hook) and after.hooks[hook] == item }
   claim every hook in 0..hook_count {
     if passes_a_quarter(before.hooks[hook], after.hooks[hook]) and after.hooks[hook] is some(item) {
       result.has(:creaked(item, hook))
@@ -216,14 +202,20 @@ fn creaks(before: Room, after: Room) -> List<Event> {
   }
 
   var events = List<Event>()
+  if after.gust != before.gust { events.push(:gale_moved(after.gust?.vent)) }
+  if before.stove.fuel > 0 and after.stove.fuel == 0 { events.push(:fire_went_out) }
   for hook in 0..hook_count {
     (some(was), some(item)) = (before.hooks[hook], after.hooks[hook]) else continue
-    if was.strain_percent() < creaking_percent <= item.strain_percent() {
-      events.push(:creaked(item, hook))
-    }
+    if item.has_creaked() and not was.has_creaked() { events.push(:creaked(item, hook)) }
+    if item.is_cracked() and not was.is_cracked() { events.push(:cracked(item)) }
   }
 
   events
+}
+
+// A crack costs stars even as its owner leaves, but a creak matters only for what stays behind.
+fn still_matters(noise: Event, room: Room) -> Bool {
+  if noise is :creaked(item, hook) { room.hooks[hook] == item } else { true }
 }
 
 // Lets in and out everyone who's due at this minute.
