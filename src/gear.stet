@@ -53,8 +53,8 @@ pub type Item {
   pub readonly strain: Size = 0,
   // All that has settled on it from the air.
   pub readonly settled: Milligrams = 0,
-  // All that it has taken from the gale.
-  pub readonly from_gale: Milligrams = 0,
+  // All that it has taken of the gale's spray.
+  pub readonly spray_taken: Milligrams = 0,
   // The earliest that it can be shaken.
   pub readonly next_shake: Minute = 0,
 }
@@ -64,12 +64,12 @@ pub type Item {
   claim every method {
     @kind == old @kind and @owner == old @owner and @strain >= old @strain
   }
-  claim every method except [catch_spray] { @from_gale == old @from_gale }
+  claim every method except [take_spray] { @spray_taken == old @spray_taken }
   claim every method except [shake] { @next_shake == old @next_shake }
 
 pub fn Item.new(kind: Kind, owner: Size, wetness: Share, temperature: Temperature) -> Item {
   claim result.kind == kind and result.owner == owner and result.strain == 0
-  claim result.from_gale == 0 and result.next_shake == 0
+  claim result.spray_taken == 0 and result.next_shake == 0
   claim result.surface_percent() == wetness / 10 and result.core_percent() == wetness / 10
 
   // A gram's milligrams and a share's thousandths cancel.
@@ -126,11 +126,11 @@ pub fn Item.is_rushed(self) -> Bool {
   @stress() > 0
 }
 
-// Takes the gale's water on its surface until that's sodden, and returns what runs off.
-pub fn Item.catch_spray(edit self, spray: Milligrams) -> Milligrams {
+// Takes the gale's spray on its surface until that's sodden, and returns what runs off.
+pub fn Item.take_spray(edit self, spray: Milligrams) -> Milligrams {
   taken = min(spray, @kind.surface_grams * gram - @surface)
   @surface += taken
-  @from_gale += taken
+  @spray_taken += taken
   spray - taken
 }
 
@@ -149,7 +149,7 @@ pub fn Item.shake(edit self, edit beside: Air, time: Minute) -> Milligrams {
 }
 
 // A minute on a hook. `warmth` is the temperature that the thing would settle at there, which the
-// stove's glow or a cold wall can make very different from the air's.
+// stove's heat or a cold wall can make very different from the air's.
 pub fn Item.pass_minute(edit self, edit beside: Air, warmth: Temperature) {
   claim beside.temperature == old beside.temperature
   claim @temperature == toward(old @temperature, warmth, @kind.warming)

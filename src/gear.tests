@@ -166,7 +166,7 @@ test "anything can be shaken, and keeps its warmth, its strain and its counts of
   var item = soaked(each(Kind.all)), beside = mild_air
   item.hang_in(50, 200, 150)
   item.hang_in(5, 1000, 600)
-  _ = item.catch_spray(10 * gram)
+  _ = item.take_spray(10 * gram)
   expect item.is_cracked() == item.kind.is_leather
 
   before = item

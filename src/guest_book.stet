@@ -83,20 +83,20 @@ type Finding = cracked | sprayed | wet_inside | dewy | damp | wet | toasty | dry
 // It takes this much settled water for a walker to blame the place where a thing hung.
 const noticeable_dew = 10 * gram
 
-// And this much from the gale to blame that.
+// And this much spray to blame the gale.
 const noticeable_spray = 10 * gram
 const toasty_temperature = 27 * degree
 
 fn finding(item: Item) -> Finding {
   claim (result is :sprayed)
-    == (not item.is_cracked() and not is_dry_through(item) and item.from_gale >= 10_000)
+    == (not item.is_cracked() and not is_dry_through(item) and item.spray_taken >= 10_000)
 
   if item.is_cracked() { return :cracked }
   if item.dryness() is :dry {
     return if item.temperature >= toasty_temperature { :toasty } else { :dry }
   }
 
-  if item.from_gale >= noticeable_spray { return :sprayed }
+  if item.spray_taken >= noticeable_spray { return :sprayed }
   if dryness_at(item.surface_percent()) is :dry { return :wet_inside }
   if item.settled >= noticeable_dew { return :dewy }
   if item.dryness() is :damp { :damp } else { :wet }

@@ -113,7 +113,7 @@ test star_row {
 }
 
 fn sprayed(take item: Item, milligrams: Int) -> Item {
-  expect item.catch_spray(milligrams) == 0
+  expect item.take_spray(milligrams) == 0
   item
 }
 
@@ -151,7 +151,7 @@ test "the gale is blamed before dew or a wet inside, but not before a crack" {
 
 test "water that ran off a sodden thing isn't held against the gale" {
   var socks = thing(:wool_socks, 900)
-  expect socks.catch_spray(100 * gram) == 95 * gram
+  expect socks.take_spray(100 * gram) == 95 * gram
   expect entry_for([socks]).text == "I had to wring out my socks."
 }
 

@@ -142,12 +142,12 @@ test "a gale from 22:30 first blows water in during the minute to 22:31" {
   expect water_in_by(edit night, at_time(22, 31)) == 6000
 }
 
-fn milligrams_blown_in(weather: Weather, roof: Opening, window: Opening) -> Int {
+fn milligrams_of_spray(weather: Weather, roof: Opening, window: Opening) -> Int {
   var night = gale_from_22_30(weather, roof, window)
   water_in_by(edit night, at_time(6))
 }
 
-test milligrams_blown_in {
+test milligrams_of_spray {
   :sleet, :wide, :wide  => 1_440_000
   :sleet, :wide, :ajar  => 840_000
   :sleet, :ajar, :ajar  => 240_000

@@ -198,8 +198,8 @@ test "a cold coat that's hung over the stove gathers water until it's warm, and 
   expect night.room.gear_of(1)[0].surface_percent() <= 15
 }
 
-// By the forecast and the ticket's words, water will be blown onto this hook in the next minute.
-fn is_rained_on(night: Night, hook: Hook) -> Bool {
+// By the forecast and the vents alone, spray will fall on this hook in the next minute.
+fn is_due_spray(night: Night, hook: Hook) -> Bool {
   gale = night.evening.gale else return false
   since = night.time - gale.begins
   if night.evening.weather is :frost | :breeze or not (0 <= since < 240) { return false }
@@ -224,7 +224,7 @@ test "what the inspector says is happening to a thing is what the next minute do
       (said, lost) = said_and_lost(night, hook)
       outlook_said = Outlook.all.first_where(each_one => each_one.text == said)
       expect outlook_said is some(:cracked | :rushed)
-        or (outlook_said == :sprayed) == is_rained_on(night, hook)
+        or (outlook_said == :sprayed) == is_due_spray(night, hook)
       match outlook_said else panic("the last line isn't an outlook") {
         :gathering => expect lost < 0
         :full_air | :too_cold => expect 0 <= lost < 100

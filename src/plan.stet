@@ -11,11 +11,12 @@ pub type Hook = Int where 0 <= it < hook_count
 
 // `leak` is how far the bay's air moves toward the outdoor temperature in a minute, and `heating`
 // how far toward the stove's. Its coldest surface is `chill` of the way to outdoors. Gear that
-// hangs there is moved `glow` of the way to the stove's temperature, and `draught` to outdoors.
+// hangs there is moved `stove_heat` of the way to the stove's temperature, and `wall_cold` to
+// outdoors.
 //
 // The bays are in the order that walkers fill them, from the door. The stove's has no hooks.
 pub table Bay | title: Str | column: Column | is_high: Bool | leak: Share | heating: Share
-    | chill: Share | glow: Share | draught: Share {
+    | chill: Share | stove_heat: Share | wall_cold: Share {
   door_low    | "by the door"     | 4 | false | 16 | 0  | 400 | 0  | 200
   door_high   | "over the door"   | 4 | true  | 14 | 0  | 350 | 0  | 100
   right_low   | "by the stove"    | 3 | false | 6  | 2  | 150 | 70 | 0

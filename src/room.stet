@@ -91,12 +91,12 @@ spec fn dried_from_outside(later: Item?, earlier: Item?) -> Bool {
 }
 
 // The water that a vent carries out in a minute, which is negative if the night is the moister.
-spec fn draught(room: Room, vent: Vent) -> Int {
+spec fn carried_out(room: Room, vent: Vent) -> Int {
   exchange = room.vents.exchange(vent, room.gust)
   (room.air[Int(vent.bay)].vapour - room.outdoors.vapour) * exchange / 1000
 }
 
-// The milligrams that the gale blows into a bay in the coming minute, in NOTES.md's own figures.
+// The milligrams of spray that a bay gets in the coming minute, in NOTES.md's own figures.
 spec fn spray_into(room: Room, bay: Bay) -> Int {
   some(Gust { vent, is_wet: true }) = room.gust else return 0
   opening = match (vent, bay) {
@@ -117,7 +117,7 @@ spec fn all_spray(room: Room) -> Int {
 }
 
 // What the thing on a hook takes of that: half, or as much as its surface has room for.
-spec fn caught_on(room: Room, hook: Hook) -> Int {
+spec fn spray_on(room: Room, hook: Hook) -> Int {
   item = room.hooks[hook] else return 0
   min(spray_into(room, bay_of(hook)) / 2, 1000 * item.kind.surface_grams - item.surface)
 }
@@ -125,14 +125,14 @@ spec fn caught_on(room: Room, hook: Hook) -> Int {
 // What's left of a bay's spray once the things on its hooks have taken theirs.
 spec fn run_off_in(room: Room, bay: Bay) -> Int {
   if bay is :hearth { return 0 }
-  spray_into(room, bay) - caught_on(room, 2 * Int(bay)) - caught_on(room, 2 * Int(bay) + 1)
+  spray_into(room, bay) - spray_on(room, 2 * Int(bay)) - spray_on(room, 2 * Int(bay) + 1)
 }
 
-// It has this much more of the gale's water on its surface, and is otherwise just as it was.
-spec fn only_caught(later: Item?, earlier: Item?, caught: Int) -> Bool {
+// It has this much more spray on its surface, and is otherwise just as it was.
+spec fn only_sprayed(later: Item?, earlier: Item?, spray: Int) -> Bool {
   (some(item), some(was)) = (later, earlier) else return later == earlier
-  item.surface == was.surface + caught
-    and item.from_gale == was.from_gale + caught
+  item.surface == was.surface + spray
+    and item.spray_taken == was.spray_taken + spray
     and item.next_shake == was.next_shake
     and (item.kind, item.owner, item.core, item.temperature, item.strain, item.settled)
       == (was.kind, was.owner, was.core, was.temperature, was.strain, was.settled)
@@ -145,7 +145,7 @@ pub spec fn only_shaken(later: Room, earlier: Room, hook: Hook, thrown: Int) -> 
   item.surface == was.surface - thrown
     and (item.kind, item.owner, item.core, item.temperature, item.strain)
       == (was.kind, was.owner, was.core, was.temperature, was.strain)
-    and (item.settled, item.from_gale) == (was.settled, was.from_gale)
+    and (item.settled, item.spray_taken) == (was.settled, was.spray_taken)
     and (later.puddles, later.vented, later.packed, later.brought_in)
       == (earlier.puddles, earlier.vented, earlier.packed, earlier.brought_in)
     and (later.stove, later.vents, later.gust, later.outdoors)
@@ -187,7 +187,7 @@ pub fn Room.new(outdoors: Air, logs: Size) -> Room {
 
 pub fn Room.air_in(self, bay: Bay) -> Air { @air[Int(bay)] }
 
-// The temperature that gear in this bay is heading for, with the stove's glow and the wall's cold.
+// The temperature that gear in this bay is heading for, with the stove's heat and the wall's cold.
 pub fn Room.warmth_at(self, bay: Bay) -> Temperature {
   warmth_in(bay, @air_in(bay), @stove.temperature, @outdoors.temperature)
 }
@@ -200,7 +200,7 @@ pub fn Room.is_condensing(self, bay: Bay) -> Bool {
 pub fn Room.is_sprayed(self, bay: Bay) -> Bool {
   claim result == (spray_into(self, bay) > 0)
 
-  Vent.all.any(vent => vent.bay == bay and @vents.blown_in(vent, @gust) > 0)
+  Vent.all.any(vent => vent.bay == bay and @vents.spray_at(vent, @gust) > 0)
 }
 
 // From socks to coat.
@@ -306,20 +306,20 @@ pub fn Room.pass_minute(edit self) {
   // Nothing loses more than its surface held.
   claim every hook in 0..hook_count { dried_from_outside(@hooks[hook], (old @hooks)[hook]) }
 
-  // The gale's water lands once, before anything has dried.
+  // Spray lands once, before anything has dried.
   claim every hook in 0..hook_count {
-    (@hooks[hook]?.from_gale else 0)
-      == ((old @hooks)[hook]?.from_gale else 0) + caught_on(old self, hook)
+    (@hooks[hook]?.spray_taken else 0)
+      == ((old @hooks)[hook]?.spray_taken else 0) + spray_on(old self, hook)
   }
 
   // The account can't be balanced by blaming the vents for more than they carried.
   claim @vented
-    == old @vented + max(draught(old self, :roof), 0) + max(draught(old self, :window), 0)
+    == old @vented + max(carried_out(old self, :roof), 0) + max(carried_out(old self, :window), 0)
   claim @brought_in
     == old @brought_in
       + all_spray(old self)
-      - min(draught(old self, :roof), 0)
-      - min(draught(old self, :window), 0)
+      - min(carried_out(old self, :roof), 0)
+      - min(carried_out(old self, :window), 0)
   claim if @vents.roof == :shut and @vents.window == :shut {
     @brought_in == old @brought_in and @vented == old @vented
   }
@@ -337,11 +337,11 @@ pub fn Room.pass_minute(edit self) {
   settle(edit @air, edit @puddles, @outdoors.temperature)
 }
 
-// A wet gale's water, which falls half on each hook in its vent's bay.
+// A wet gale's spray, which falls half on each hook in its vent's bay.
 fn Room.let_spray_in(edit self) {
   claim @brought_in == old @brought_in + all_spray(old self)
   claim every hook in 0..hook_count {
-    only_caught(@hooks[hook], (old @hooks)[hook], caught_on(old self, hook))
+    only_sprayed(@hooks[hook], (old @hooks)[hook], spray_on(old self, hook))
   }
 
   claim every column in 0..columns {
@@ -358,10 +358,10 @@ fn Room.let_spray_in(edit self) {
   }
 
   Gust { vent, .. } = @gust else return
-  spray = @vents.blown_in(vent, @gust)
+  spray = @vents.spray_at(vent, @gust)
   @brought_in += spray
   for hook in hooks_in(vent.bay) {
-    run_off = if edit @hooks[hook] is some(item) { item.catch_spray(spray / 2) } else { spray / 2 }
+    run_off = if edit @hooks[hook] is some(item) { item.take_spray(spray / 2) } else { spray / 2 }
     @puddles[vent.bay.column] += run_off
   }
 }
@@ -424,7 +424,7 @@ fn dry_gear(
   claim every hook in 0..hook_count { dried_from_outside(hooks[hook], (old hooks)[hook]) }
   claim every hook in 0..hook_count { had_warning(hooks[hook], (old hooks)[hook]) }
   claim every hook in 0..hook_count { harmed_only_if_rushed(hooks[hook], (old hooks)[hook]) }
-  claim every hook in 0..hook_count { hooks[hook]?.from_gale == (old hooks)[hook]?.from_gale }
+  claim every hook in 0..hook_count { hooks[hook]?.spray_taken == (old hooks)[hook]?.spray_taken }
   claim every hook in 0..hook_count {
     warmth = warmth_in(bay_of(hook), bays[hook / 2], iron, outdoors)
     hung_a_minute(hooks[hook], (old hooks)[hook], warmth)
@@ -450,7 +450,7 @@ fn dry_gear(
 }
 
 fn warmth_in(bay: Bay, bay_air: Air, iron: Temperature, outdoors: Temperature) -> Temperature {
-  toward(toward(bay_air.temperature, iron, bay.glow), outdoors, bay.draught)
+  toward(toward(bay_air.temperature, iron, bay.stove_heat), outdoors, bay.wall_cold)
 }
 
 // What condenses in a bay runs down to the puddle below it, which only the low bay's air can dry.

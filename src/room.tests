@@ -96,7 +96,7 @@ test "a gale on a wide vent carries out 32% of its bay's extra water, in place o
 
 test "spray fills a thing's outside, and the rest and an empty hook's half join the puddle" {
   var room = frosty_room(), socks = Item.new(:wool_socks, 1, 900, 5 * degree)
-  _ = socks.catch_spray(3 * gram)
+  _ = socks.take_spray(3 * gram)
   expect (socks.surface, socks.core) == (48 * gram, 99 * gram)
   for _ in 0..hook_count - 2 { room.hang(soaked(:rain_coat)) }
   room.hang(socks)
@@ -109,7 +109,7 @@ test "spray fills a thing's outside, and the rest and an empty hook's half join 
   before = copy room
   room.let_spray_in()
   expect (room.item_on(left).surface, room.item_on(left).core) == (50 * gram, 99 * gram)
-  expect room.item_on(left).from_gale == socks.from_gale + 2 * gram
+  expect room.item_on(left).spray_taken == socks.spray_taken + 2 * gram
   expect room.item_on(left).settled == 0
   expect room.puddles == [4 * gram, 0, 0, 0, 0] and room.air == before.air
   expect room.brought_in == before.brought_in + 6 * gram
@@ -128,7 +128,7 @@ test "under the roof vent, each of two things takes its own half, and its column
   room.set_gust(Gust { vent: :roof, is_wet: true })
   room.let_spray_in()
   expect room.item_on(6).surface == 500 and room.puddles == [0, 0, 0, 500, 0]
-  expect room.hooks.sum(hook => hook?.from_gale else 0) == 500
+  expect room.hooks.sum(hook => hook?.spray_taken else 0) == 500
 }
 
 test "a shake changes one thing and its bay's air, and no other air, hook or puddle" {

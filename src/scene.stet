@@ -49,7 +49,7 @@ fn speckle(a: Int, b: Int) -> Int {
 
 // A bay is blue when it's cold, and reddens as it warms. In 16 colours it stays black, since those
 // tints would come out as the very blue of water and the red of leather and timber.
-fn glow(night: Night, bay: Bay, palette: ColorSupport) -> Rgb {
+fn tint_of(night: Night, bay: Bay, palette: ColorSupport) -> Rgb {
   if palette is :ansi16 { return black }
   celsius = night.room.warmth_at(bay) / degree
   if celsius < 22 {
@@ -137,7 +137,7 @@ fn draw_walls(edit frame: Frame, night: Night) {
 
 // The air, misty as it fills, and the rail with its readings.
 fn draw_bay(edit frame: Frame, night: Night, bay: Bay, palette: ColorSupport) {
-  background = glow(night, bay, palette)
+  background = tint_of(night, bay, palette)
   humidity = night.room.air_in(bay).humidity_percent()
   mist = ink(blend(background, pale, 35), background)
   for row in top_of(bay)..top_of(bay) + bay_height {
@@ -158,12 +158,12 @@ fn draw_bay(edit frame: Frame, night: Night, bay: Bay, palette: ColorSupport) {
 fn draw_stove(edit frame: Frame, night: Night, palette: ColorSupport) {
   hot_iron = blend(iron, (235, 90, 45), (night.room.stove.temperature / degree - 80) / 2)
   for row in top_of(:over_stove)..top_of(:hearth) {
-    frame.put(middle_of(:hearth), row, "┃", ink(hot_iron, glow(night, :over_stove, palette)))
+    frame.put(middle_of(:hearth), row, "┃", ink(hot_iron, tint_of(night, :over_stove, palette)))
   }
 
   (left, top) = (left_of(:hearth) + 2, top_of(:hearth))
   for row, line in ["     ┃     ", "▄▄▄▄███▄▄▄▄", "█         █", "█         █", "█▀▀▀▀▀▀▀▀▀█"] {
-    frame.put(left, top + row, line, ink(hot_iron, glow(night, :hearth, palette)))
+    frame.put(left, top + row, line, ink(hot_iron, tint_of(night, :hearth, palette)))
   }
 
   for column in 1..10 {
@@ -193,7 +193,7 @@ fn draw_hook(
 ) {
   bay = bay_of(hook)
   (left, top) = (left_of(bay) + 1 + hook % 2 * (sprite_width + 1), top_of(bay) + 1)
-  background = glow(night, bay, palette)
+  background = tint_of(night, bay, palette)
   var label = if is_chosen { " here " } else { "" }, label_color = pale
   if night.room.hooks[hook] is some(item) {
     sprites.draw_item(edit frame, left, top, item, background)
@@ -229,14 +229,14 @@ fn draw_gale(edit frame: Frame, night: Night, vent: Vent) {
   }
 }
 
-// Water falls in the gaps beside a bay's hooks: the nearest if the vent is ajar, or else all three.
+// Spray falls in the gaps beside a bay's hooks: the nearest if the vent is ajar, or else all three.
 fn draw_spray(edit frame: Frame, night: Night, vent: Vent, palette: ColorSupport) {
   (bay, is_wide) = (vent.bay, night.room.vents.opening(vent) is :wide)
   nearest = if vent is :window { left_of(bay) } else { middle_of(bay) }
   for column in [left_of(bay), middle_of(bay), left_of(bay) + bay_width - 1] {
     for row in top_of(bay) + 1..top_of(bay) + bay_height {
       if (is_wide or column == nearest) and (row - night.time).floor_mod(3) != 0 {
-        frame.put(column, row, "\\", ink((130, 190, 255), glow(night, bay, palette)))
+        frame.put(column, row, "\\", ink((130, 190, 255), tint_of(night, bay, palette)))
       }
     }
   }
@@ -248,18 +248,19 @@ table slats(opening: Opening) -> Str {
   :wide => "│ │ │"
 }
 
+// Air ripples out of an open vent, and more so the wider it is.
 fn draw_vent(edit frame: Frame, night: Night, vent: Vent) {
   opening = night.room.vents.opening(vent)
   style = ink(pale, night_sky)
-  gust = if night.time % 2 == 0 { "≈ " } else { " ≈" }
-  draught = gust.repeat(Int(opening))
+  ripple = if night.time % 2 == 0 { "≈ " } else { " ≈" }
+  ripples = ripple.repeat(Int(opening))
   match vent {
     :roof => {
       frame.put(middle_of(vent.bay) - 3, roof_row, "▐{slats(opening)}▌", style)
-      frame.put(middle_of(vent.bay) - Int(opening), sky_row, draught, style)
+      frame.put(middle_of(vent.bay) - Int(opening), sky_row, ripples, style)
     }
     :window => for row in 0..2 * Int(opening) {
-      frame.put(0, top_of(vent.bay) + bay_height - 1 - row, gust, style)
+      frame.put(0, top_of(vent.bay) + bay_height - 1 - row, ripple, style)
     }
   }
 }

@@ -174,7 +174,7 @@ fn busy_night(wetness: Share, stoking: Stoking) -> Night {
   night
 }
 
-test "gear, labels, cracks, readings and blown water show, in bays from -5° to 80°" {
+test "gear, labels, cracks, readings and spray show, in bays from -5° to 80°" {
   var night = busy_night(each(0, 500, 1000), 100)
   palette = each(palettes)
   for celsius in [-5, 14, 22, 35, 50, 80] {

@@ -12,9 +12,9 @@ pub table Vent.other(self) -> Vent {
   :window => :roof
 }
 
-// `exchange` is the share of the bay's air that's replaced in a minute, and `blown_grams` the water
-// that a wet gale blows in during one.
-pub table Opening | exchange: Share | blown_grams: Size {
+// `exchange` is the share of the bay's air that's replaced in a minute. Spray is the water that a
+// wet gale blows in, and `spray_grams` is a minute's.
+pub table Opening | exchange: Share | spray_grams: Size {
   shut            | 0               | 0
   ajar            | 25              | 1
   wide            | 160             | 6
@@ -59,9 +59,9 @@ pub fn Vents.exchange(self, vent: Vent, gust: Gust?) -> Share {
   if gust?.vent == vent { 2 * in_calm } else { in_calm }
 }
 
-// The water that comes in at a vent in a minute of this gust.
-pub fn Vents.blown_in(self, vent: Vent, gust: Gust?) -> Milligrams {
-  if gust == Gust { vent, is_wet: true } { @opening(vent).blown_grams * gram } else { 0 }
+// The spray that comes in at a vent in a minute of this gust.
+pub fn Vents.spray_at(self, vent: Vent, gust: Gust?) -> Milligrams {
+  if gust == Gust { vent, is_wet: true } { @opening(vent).spray_grams * gram } else { 0 }
 }
 
 test "a vent goes from shut to ajar to wide, and shuts again" {

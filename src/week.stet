@@ -35,7 +35,7 @@ pub fn Week.new(seed: Int) -> Week {
     evenings.push(Evening(edit rng, weather, party_sizes[at]))
   }
 
-  // The gales are drawn last, so that a seed has the weather and walkers that it had without them.
+  // Players pass seeds on, so the draws must stay in this order, with the gales last.
   for at in 1..evenings.size {
     invariant every other, planned in evenings { (planned.gale is not none) == (0 < other < at) }
 

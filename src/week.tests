@@ -161,7 +161,8 @@ test "every night but the first has a gale, which drops before anyone has left" 
   }
 }
 
-// These were taken from the game before it had gales. The last night depends on every earlier draw.
+// Players pass seeds on, so a seed's week mustn't change. The last night's walkers depend on the
+// draws for every night before it.
 test "a seed keeps its weather, walkers, times and gear" {
   evenings = Week(3).evenings
   expect evenings.map(planned => planned.weather)
