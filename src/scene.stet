@@ -1,4 +1,5 @@
 // The picture of the room.
+import arrays
 import colors { ColorSupport }
 import extra/tui { Frame, Style }
 import ./air { degree, gram }
@@ -7,7 +8,7 @@ import ./night { Night }
 import ./plan { Bay, Hook, bay_of, hook_count }
 import ./sprites { Rgb, alarm, blend, color, sprite_width, water }
 import ./stove { Stove }
-import ./vents { Opening, Vent }
+import ./vents { Gust, Opening, Vent }
 import ./gear
 
 pub const width = 80
@@ -61,17 +62,19 @@ fn tint_of(night: Night, bay: Bay, palette: ColorSupport) -> Rgb {
 
 // `lifted` is the hook whose gear the keeper has hold of.
 pub fn draw(edit frame: Frame, night: Night, cursor: Hook, lifted: Hook?, palette: ColorSupport) {
+  tints = arrays.map(Bay.all, bay => tint_of(night, bay, palette))
   draw_sky(edit frame, night)
   draw_walls(edit frame, night)
-  for bay in Bay.all { draw_bay(edit frame, night, bay, palette) }
-  if night.room.gust is some(gust) {
-    draw_gale(edit frame, night, gust.vent)
-    if night.room.is_sprayed(gust.vent.bay) { draw_spray(edit frame, night, gust.vent, palette) }
+  for at, bay in Bay.all { draw_bay(edit frame, night, bay, tints[at]) }
+  if night.room.gust is some(Gust { vent, .. }) {
+    draw_gale(edit frame, night, vent)
+    if night.room.is_sprayed(vent.bay) { draw_spray(edit frame, night, vent, tints[Int(vent.bay)]) }
   }
 
-  draw_stove(edit frame, night, palette)
+  draw_stovepipe(edit frame, night, tints[Int(Bay.over_stove)])
+  draw_stove(edit frame, night, tints[Int(Bay.hearth)])
   for hook in 0..hook_count {
-    draw_hook(edit frame, night, hook, hook == cursor, lifted == hook, palette)
+    draw_hook(edit frame, night, hook, hook == cursor, lifted == hook, tints[Int(bay_of(hook))])
   }
 
   for vent in Vent.all { draw_vent(edit frame, night, vent) }
@@ -136,8 +139,7 @@ fn draw_walls(edit frame: Frame, night: Night) {
 }
 
 // The air, misty as it fills, and the rail with its readings.
-fn draw_bay(edit frame: Frame, night: Night, bay: Bay, palette: ColorSupport) {
-  background = tint_of(night, bay, palette)
+fn draw_bay(edit frame: Frame, night: Night, bay: Bay, background: Rgb) {
   humidity = night.room.air_in(bay).humidity_percent()
   mist = ink(blend(background, pale, 35), background)
   for row in top_of(bay)..top_of(bay) + bay_height {
@@ -155,15 +157,20 @@ fn draw_bay(edit frame: Frame, night: Night, bay: Bay, palette: ColorSupport) {
   frame.put(middle_of(bay) + 1, top_of(bay), "{humidity}% ", ink((150, 190, 245), background))
 }
 
-fn draw_stove(edit frame: Frame, night: Night, palette: ColorSupport) {
-  hot_iron = blend(iron, (235, 90, 45), (night.room.stove.temperature / degree - 80) / 2)
-  for row in top_of(:over_stove)..top_of(:hearth) {
-    frame.put(middle_of(:hearth), row, "┃", ink(hot_iron, tint_of(night, :over_stove, palette)))
-  }
+fn stove_color(fire: Stove) -> Rgb {
+  blend(iron, (235, 90, 45), (fire.temperature / degree - 80) / 2)
+}
 
+fn draw_stovepipe(edit frame: Frame, night: Night, background: Rgb) {
+  style = ink(stove_color(night.room.stove), background)
+  for row in top_of(:over_stove)..top_of(:hearth) { frame.put(middle_of(:hearth), row, "┃", style) }
+}
+
+fn draw_stove(edit frame: Frame, night: Night, background: Rgb) {
+  style = ink(stove_color(night.room.stove), background)
   (left, top) = (left_of(:hearth) + 2, top_of(:hearth))
   for row, line in ["     ┃     ", "▄▄▄▄███▄▄▄▄", "█         █", "█         █", "█▀▀▀▀▀▀▀▀▀█"] {
-    frame.put(left, top + row, line, ink(hot_iron, tint_of(night, :hearth, palette)))
+    frame.put(left, top + row, line, style)
   }
 
   for column in 1..10 {
@@ -189,11 +196,10 @@ fn draw_hook(
   hook: Hook,
   is_chosen: Bool,
   is_lifted: Bool,
-  palette: ColorSupport,
+  background: Rgb,
 ) {
   bay = bay_of(hook)
   (left, top) = (left_of(bay) + 1 + hook % 2 * (sprite_width + 1), top_of(bay) + 1)
-  background = tint_of(night, bay, palette)
   var label = if is_chosen { " here " } else { "" }, label_color = pale
   if night.room.hooks[hook] is some(item) {
     sprites.draw_item(edit frame, left, top, item, background)
@@ -230,13 +236,13 @@ fn draw_gale(edit frame: Frame, night: Night, vent: Vent) {
 }
 
 // Spray falls in the gaps beside a bay's hooks: the nearest if the vent is ajar, or else all three.
-fn draw_spray(edit frame: Frame, night: Night, vent: Vent, palette: ColorSupport) {
+fn draw_spray(edit frame: Frame, night: Night, vent: Vent, background: Rgb) {
   (bay, is_wide) = (vent.bay, night.room.vents.opening(vent) is :wide)
   nearest = if vent is :window { left_of(bay) } else { middle_of(bay) }
   for column in [left_of(bay), middle_of(bay), left_of(bay) + bay_width - 1] {
     for row in top_of(bay) + 1..top_of(bay) + bay_height {
       if (is_wide or column == nearest) and (row - night.time).floor_mod(3) != 0 {
-        frame.put(column, row, "\\", ink((130, 190, 255), tint_of(night, bay, palette)))
+        frame.put(column, row, "\\", ink((130, 190, 255), background))
       }
     }
   }
