@@ -5,9 +5,9 @@ import ./account { Account }
 import ./evening { Weather, clock }
 import ./gale { Gale }
 import ./guest_book { Entry, star_row }
+import ./styles { faint }
 import ./week { Week }
 
-const faint = Style { dim: true }
 const starry = Style { color: :yellow }
 
 fn page(title: Str, keys: Str, contents: fn()) {

@@ -10,9 +10,9 @@ import ./plan { Hook, bay_of }
 import ./room { Room, water_on }
 import ./sprites
 import ./stove { firebox_logs, log_weight }
+import ./styles { faint }
 import ./vents { Vent }
 
-const faint = Style { dim: true }
 const key_style = Style { color: :yellow, bold: true }
 
 fn plain(text: Str) -> Run { Run { text } }

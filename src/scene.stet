@@ -4,12 +4,13 @@ import colors { ColorSupport }
 import extra/tui { Frame, Style }
 import ./air { degree, gram }
 import ./evening { Weather }
+import ./gear
 import ./night { Night }
 import ./plan { Bay, Hook, bay_of, hook_count }
-import ./sprites { Rgb, alarm, blend, color, sprite_width, water }
+import ./sprites { sprite_width }
 import ./stove { Stove }
+import ./styles { Rgb, alarm, blend, ink, water }
 import ./vents { Gust, Opening, Vent }
-import ./gear
 
 pub const width = 80
 pub const height = 13
@@ -22,17 +23,39 @@ const bay_width = 15
 const bay_height = 5
 const right_wall = wall_width + plan.columns * bay_width
 
-const black: Rgb = (0, 0, 0)
+// The sky.
 const night_sky: Rgb = (8, 12, 30)
-const timber: Rgb = (120, 85, 55)
-const stone: Rgb = (105, 105, 115)
-const iron: Rgb = (125, 120, 120)
-const pale: Rgb = (220, 220, 225)
-const gold: Rgb = (255, 205, 80)
+const dawn_sky: Rgb = (85, 105, 150)
+const weather_blue: Rgb = (150, 170, 210)
 
-fn ink(foreground: Rgb, background: Rgb) -> Style {
-  Style { color: color(foreground), background: color(background) }
-}
+// The hut.
+const timber: Rgb = (120, 85, 55)
+const boards: Rgb = (85, 58, 38)
+const stone: Rgb = (105, 105, 115)
+const wall_sheen: Rgb = (170, 195, 225)
+const glass: Rgb = (35, 60, 105)
+const glass_sheen: Rgb = (170, 215, 255)
+
+// The air in a bay.
+const black: Rgb = (0, 0, 0)
+const cold_tint: Rgb = (14, 26, 54)
+const mild_tint: Rgb = (40, 32, 36)
+const hot_tint: Rgb = (105, 36, 16)
+const spray_blue: Rgb = (130, 190, 255)
+
+// The stove.
+const iron: Rgb = (125, 120, 120)
+const hot_iron: Rgb = (235, 90, 45)
+const soot: Rgb = (20, 8, 5)
+const flame_base: Rgb = (255, 185, 50)
+const flame_tip: Rgb = (255, 120, 30)
+
+// Readings and labels. Smoke, mist and wind are pale too.
+const pale: Rgb = (220, 220, 225)
+const hot_reading: Rgb = (255, 160, 90)
+const humidity_reading: Rgb = (150, 190, 245)
+const dry_label: Rgb = (140, 225, 140)
+const lifted_label: Rgb = (255, 205, 80)
 
 fn left_of(bay: Bay) -> Int { wall_width + bay.column * bay_width }
 
@@ -54,9 +77,9 @@ fn tint_of(night: Night, bay: Bay, palette: ColorSupport) -> Rgb {
   if palette is :ansi16 { return black }
   celsius = night.room.warmth_at(bay) / degree
   if celsius < 22 {
-    blend((14, 26, 54), (40, 32, 36), (celsius - 10) * 8)
+    blend(cold_tint, mild_tint, (celsius - 10) * 8)
   } else {
-    blend((40, 32, 36), (105, 36, 16), (celsius - 22) * 4)
+    blend(mild_tint, hot_tint, (celsius - 22) * 4)
   }
 }
 
@@ -92,7 +115,7 @@ table falling(weather: Weather) -> (Str, Int) {
 }
 
 fn sky_color(night: Night) -> Rgb {
-  blend(night_sky, (85, 105, 150), (night.time - evening.at_time(5)) * 100 / 180)
+  blend(night_sky, dawn_sky, (night.time - evening.at_time(5)) * 100 / 180)
 }
 
 fn draw_sky(edit frame: Frame, night: Night) {
@@ -100,7 +123,7 @@ fn draw_sky(edit frame: Frame, night: Night) {
   (mark, percent) = falling(night.evening.weather)
   for column in 0..width {
     is_marked = speckle(column + night.time / 3, 0) < percent
-    frame.put(column, sky_row, if is_marked { mark } else { " " }, ink((150, 170, 210), sky))
+    frame.put(column, sky_row, if is_marked { mark } else { " " }, ink(weather_blue, sky))
   }
 
   smoke = "▒░░".char_list().first_items(night.room.stove.fuel.ceil_div(stove.log_weight))
@@ -112,26 +135,26 @@ fn draw_sky(edit frame: Frame, night: Night) {
 
 // The window and the stone wall run with water while the air is giving it back to them.
 fn draw_walls(edit frame: Frame, night: Night) {
-  frame.put(0, roof_row, "▄▀".repeat(width / 2), ink(timber, (85, 58, 38)))
+  frame.put(0, roof_row, "▄▀".repeat(width / 2), ink(timber, boards))
   for bay in [Bay.window_high, Bay.window_low, Bay.door_high, Bay.door_low] {
     is_streaming = night.room.is_condensing(bay)
     for row in top_of(bay)..top_of(bay) + bay_height {
       drip = if is_streaming and (row - night.time / 2).floor_mod(3) == 0 { "╏" } else { " " }
       if bay.column == 0 {
-        frame.put(0, row, "║{drip}", ink((170, 215, 255), (35, 60, 105)))
+        frame.put(0, row, "║{drip}", ink(glass_sheen, glass))
       } else if bay.is_high {
         frame.put(
           right_wall,
           row,
           if row % 2 == 0 { "{drip}┬┴" } else { "{drip}┴┬" },
-          ink((170, 195, 225), stone),
+          ink(wall_sheen, stone),
         )
       } else {
         frame.put(
           right_wall,
           row,
           if row == top_of(bay) + 2 { "{drip}●│" } else { "{drip} │" },
-          ink((170, 195, 225), (85, 58, 38)),
+          ink(wall_sheen, boards),
         )
       }
     }
@@ -152,14 +175,12 @@ fn draw_bay(edit frame: Frame, night: Night, bay: Bay, background: Rgb) {
   if bay is :hearth { return }
   warmth = night.room.warmth_at(bay)
   frame.put(left_of(bay), top_of(bay), "━".repeat(bay_width), ink(timber, background))
-  heat = ink(if warmth > gear.safe_for_leather { (255, 160, 90) } else { pale }, background)
+  heat = ink(if warmth > gear.safe_for_leather { hot_reading } else { pale }, background)
   frame.put(middle_of(bay) - 4, top_of(bay), "{warmth / degree}° ".pad_start(5), heat)
-  frame.put(middle_of(bay) + 1, top_of(bay), "{humidity}% ", ink((150, 190, 245), background))
+  frame.put(middle_of(bay) + 1, top_of(bay), "{humidity}% ", ink(humidity_reading, background))
 }
 
-fn stove_color(fire: Stove) -> Rgb {
-  blend(iron, (235, 90, 45), (fire.temperature / degree - 80) / 2)
-}
+fn stove_color(fire: Stove) -> Rgb { blend(iron, hot_iron, (fire.temperature / degree - 80) / 2) }
 
 fn draw_stovepipe(edit frame: Frame, night: Night, background: Rgb) {
   style = ink(stove_color(night.room.stove), background)
@@ -175,15 +196,21 @@ fn draw_stove(edit frame: Frame, night: Night, background: Rgb) {
 
   for column in 1..10 {
     eighths = flame_height(night.room.stove, column, night.time)
-    frame.put(left + column, top + 2, block(eighths - 8), ink((255, 120, 30), (20, 8, 5)))
-    frame.put(left + column, top + 3, block(eighths), ink((255, 185, 50), (20, 8, 5)))
+    frame.put(left + column, top + 2, block(eighths - 8), ink(flame_tip, soot))
+    frame.put(left + column, top + 3, block(eighths), ink(flame_base, soot))
   }
 }
 
-// In eighths of a row. Flames are tallest in the middle.
+// In eighths of a row. Any fire shows one. On average, each log adds six more in the middle column,
+// and one fewer for each column toward the sides, so a full stove fills its two rows in the middle.
 fn flame_height(fire: Stove, column: Int, time: Int) -> Int {
   if fire.fuel == 0 { return 0 }
-  1 + fire.fuel * (60 + speckle(column, time)) * (6 - (column - 5).abs()) / 110_000
+  eighths_per_log = 6 - (column - 5).abs()
+
+  // A speckle averages about 50, so a flame flickers by a little under half of its height.
+  average_flicker = 110
+  flicker = average_flicker + speckle(column, time) - 50
+  1 + fire.fuel * eighths_per_log * flicker / (stove.log_weight * average_flicker)
 }
 
 fn block(eighths: Int) -> Str {
@@ -204,13 +231,13 @@ fn draw_hook(
   if night.room.hooks[hook] is some(item) {
     sprites.draw_item(edit frame, left, top, item, background)
     label = "{night.owner_of(item).name}{sprites.leather_mark(item)}{sprites.wetness_mark(item)}"
-    if item.dryness() is :dry { label_color = (140, 225, 140) }
+    if item.dryness() is :dry { label_color = dry_label }
     if item.is_rushed() or item.is_cracked() { label_color = alarm }
   } else {
     frame.put(left + 2, top, "╯", ink(timber, background))
   }
 
-  style = ink(if is_lifted { gold } else { label_color }, background)
+  style = ink(if is_lifted { lifted_label } else { label_color }, background)
   frame.put(left, top + 3, label, Style {
     ..style,
     reverse: is_chosen,
@@ -242,7 +269,7 @@ fn draw_spray(edit frame: Frame, night: Night, vent: Vent, background: Rgb) {
   for column in [left_of(bay), middle_of(bay), left_of(bay) + bay_width - 1] {
     for row in top_of(bay) + 1..top_of(bay) + bay_height {
       if (is_wide or column == nearest) and (row - night.time).floor_mod(3) != 0 {
-        frame.put(column, row, "\\", ink((130, 190, 255), background))
+        frame.put(column, row, "\\", ink(spray_blue, background))
       }
     }
   }
@@ -273,7 +300,6 @@ fn draw_vent(edit frame: Frame, night: Night, vent: Vent) {
 
 // A puddle spreads by a cell for each 20 grams, and deepens once it has filled its bay.
 fn draw_floor(edit frame: Frame, night: Night) {
-  boards: Rgb = (85, 58, 38)
   frame.put(0, floor_row, "       │".repeat(width / 8), ink(timber, boards))
   for column, puddle in night.room.puddles {
     cells = puddle / (20 * gram)

@@ -1,21 +1,7 @@
-// Colours, and the pictures of gear.
-import extra/tui { Color, Frame, Style }
+// The pictures of gear.
+import extra/tui { Frame, Style }
 import ./gear { Item, Kind, Shape }
-
-pub type Rgb = (u8, u8, u8)
-
-pub fn color(rgb: Rgb) -> Color { :rgb(rgb.0, rgb.1, rgb.2) }
-
-// The colour that's `percent` of the way from one to the other, stopping at either end.
-pub fn blend(from: Rgb, to: Rgb, percent: Int) -> Rgb {
-  part = percent.clamp(0, 100)
-  (between(from.0, to.0, part), between(from.1, to.1, part), between(from.2, to.2, part))
-}
-
-fn between(from: Int, to: Int, percent: Int) -> u8 { u8(from + (to - from) * percent / 100) }
-
-pub const water: Rgb = (50, 115, 235)
-pub const alarm: Rgb = (255, 95, 80)
+import ./styles { Rgb, alarm, blend, color, ink, water }
 
 // Leather is brown, so that it can be told at a glance. Nothing is blue once it's dry.
 table dry_color(kind: Kind) -> Rgb {
@@ -39,12 +25,8 @@ table outline(shape: Shape) -> [Str; 3] {
 // Each layer is as blue as it's wet. The surface keeps a little of its own colour.
 pub fn draw_item(edit frame: Frame, left: Int, top: Int, item: Item, background: Rgb) {
   own = dry_color(item.kind)
-  surface = Style {
-    color: color(blend(own, water, item.surface_percent() * 2 / 3)),
-    background: color(background),
-  }
-
-  core = Style { ..surface, color: color(blend(own, water, item.core_percent() * 3 / 2)) }
+  surface = ink(blend(own, water, item.surface_percent() * 2 / 3), background)
+  core = ink(blend(own, water, item.core_percent() * 3 / 2), background)
   for row, line in outline(item.kind.shape) {
     for column, cell in line.char_list() {
       match cell {

@@ -9,6 +9,7 @@ import ./evening { clock }
 import ./pages
 import ./panels
 import ./scene
+import ./styles { faint }
 
 const rows = 24
 
@@ -127,7 +128,7 @@ fn help_dialog(edit state: App, page: Str, turning: Str, other_page: Dialog) {
     () => {
       ui.text(page)
       ui.spacer()
-      ui.label("{turning}  Esc close", style: Style { dim: true }, align: :right)
+      ui.label("{turning}  Esc close", style: faint, align: :right)
       if ui.is_pressed(:char(' ')) { state.dialog = other_page }
       for key in [Key.escape, Key.enter, Key.char('?'), Key.char('q')] {
         if ui.is_pressed(key) { state.dialog = none }
@@ -142,7 +143,7 @@ fn quit_dialog(edit state: App) {
 
 fn quit_question(edit state: App) {
   ui.text("This week won't be saved.")
-  ui.label("y leave  n stay", style: Style { dim: true })
+  ui.label("y leave  n stay", style: faint)
   if ui.is_pressed(:char('y')) { ui.quit() }
   if ui.is_pressed(:char('n')) or ui.is_pressed(:escape) { state.dialog = none }
 }
@@ -195,7 +196,7 @@ fn key_line(state: App) {
   } else {
     ui.label(
       "arrows choose  Enter lift  s shake  Space run/pause  1 2 3 speed  ? help  q quit",
-      style: Style { dim: true },
+      style: faint,
     )
   }
 }
