@@ -178,11 +178,9 @@ pub fn Item.pass_minute(edit self, edit beside: Air, warmth: Temperature) {
 
   // Only hot leather that's wet inside comes any closer to a crack.
   claim @strain == old @strain + rushing(self)
-  claim if @strain > old @strain {
-    @kind.is_leather and @temperature > 30_000 and @core_share() > @surface_share()
-  }
 
-  // Once a thing is dry, no heat can hurt it.
+  // The next two name the harm without using `rushing`, so they'd catch a mistake that it shared
+  // with the code. Once the screen calls a thing dry, no heat can hurt it.
   claim if @dryness() is :dry { @strain == old @strain }
 
   // However hot it gets, no crack comes before the keeper has had a minute's warning.

@@ -256,7 +256,6 @@ fn Room.let_spray_in(edit self) {
 }
 
 fn warm(edit bays: [Air; bay_count], iron: Temperature, outdoors: Temperature) {
-  claim water_in_air(bays) == water_in_air(old bays)
   claim every at in 0..bay_count { bays[at].vapour == (old bays)[at].vapour }
 
   for at, bay in Bay.all {
