@@ -1,5 +1,4 @@
 // The picture of the room.
-import arrays
 import colors { ColorSupport }
 import extra/tui { Frame, Style }
 import ./air { degree, gram }
@@ -85,7 +84,7 @@ fn tint_of(night: Night, bay: Bay, palette: ColorSupport) -> Rgb {
 
 // `lifted` is the hook whose gear the keeper has hold of.
 pub fn draw(edit frame: Frame, night: Night, cursor: Hook, lifted: Hook?, palette: ColorSupport) {
-  tints = arrays.map(Bay.all, bay => tint_of(night, bay, palette))
+  tints = Bay.all.map(bay => tint_of(night, bay, palette))
   draw_sky(edit frame, night)
   draw_walls(edit frame, night)
   for at, bay in Bay.all { draw_bay(edit frame, night, bay, tints[at]) }
