@@ -42,19 +42,24 @@
 ### The room
 - Walkers hang their own gear in the bays nearest the door that have a free hook, left hook first,
   whether or not that's safe for it.
-- Moving gear takes no time. A thing that's picked up stays on its hook until it's put down.
-- Ten logs come each day, and unburned ones in the basket are kept. The stove holds three, starts
-  each night with one for free, and relights when it's fed.
-- With both vents open, each moves half as much air again. A gale's doubling comes on top of that.
-- What condenses in a bay drips into the puddle in its own column, which only the low bay's air
-  dries.
+- Moving gear takes no time, and disturbs no third hook. A thing that's picked up stays on its hook
+  until it's put down.
+- The stove holds three logs, starts each night with one for free, and relights when it's fed.
+- In the night, a vent changes only when I turn it. With both open, each moves half as much air
+  again. A gale's doubling comes on top of that.
+- Air that's too moist for its bay's coldest surface drips into the puddle in its own column, which
+  only the low bay's air dries. Gear takes water from the air only when it's too cold for that air,
+  or under 20% wet outside.
+- Leather's strain grows in step with the degrees over 30 and the gap between inside and outside. At
+  40°, 100% wet inside and 0% outside, a crack takes an hour. Strain never goes down, and a creak
+  comes at least a minute before its crack.
 - Each evening the room starts aired and mopped, with its vents shut and a fresh account. What's
   brought in counts the evening's own air, and any water that comes in through a vent. Water that
   leaves in a walker's gear counts as still being in gear, and is shown as "packed".
 
 ### Gales
-- A gale begins on an hour or half hour from 21:00 to 00:00, and drops after four hours. The seed
-  chooses its start and its first vent. It's dry in hard frost and dry wind, and otherwise wet.
+- A gale begins on an hour or half hour from 21:00 to 00:00. The seed chooses its start and its
+  first vent. It's dry in hard frost and dry wind, and otherwise wet.
 - Its water lands before anything else in the minute, half on each hook under the roof vent, or on
   each low one by the window. A thing takes its half until its outside is sodden. The rest, and an
   empty hook's half, joins that column's puddle.
@@ -75,21 +80,21 @@
 - Every shake starts the 30 minutes, even one that throws nothing. Trying sooner only brings a red
   notice of when they end, even if the owner will have left by then.
 
-### The clock and the news
-- The clock stops when a walker arrives, when leather creaks, and when the fire goes out with logs
-  left. It doesn't stop for a crack. It waits for a dialog, or a terminal that's too small.
+### The news
 - A minute's news takes one line. If it's too long it's told briefly, beginning with what stopped
-  the clock, and whatever still doesn't fit is counted, as in "+2 more". A gale's notice always comes
-  first and whole, even if a creak then has to be counted. Like an arrival, it isn't red.
+  the clock, and whatever still doesn't fit is counted, as in "+2 more". A gale's notice always
+  comes first and whole, even if a creak then has to be counted. Like an arrival, it isn't red.
 - A creak is red. Told in full, it ends "No hook is cool. Open the vents!" if it calls for the
-  vents, "Still hot, but cooling there." if its own rail reads under 30°, and otherwise "It's too hot
-  there!" Told briefly, all creaks read alike, and a call for the vents ends the line with "Open the
-  vents!", once, after any count. More of the news is counted if that needs the room.
+  vents, "Still hot, but cooling there." if its own rail reads under 30°, and otherwise "It's too
+  hot there!" Told briefly, all creaks read alike, and a call for the vents ends the line with "Open
+  the vents!", once, after any count. More of the news is counted if that needs the room.
 - A creak from a thing that leaves in that same minute isn't news at all, so it isn't counted and
-  doesn't stop the clock, redden the notice or call for the vents. A crack in that minute is told.
+  doesn't stop the clock, redden the notice or call for the vents.
 
 ### The screen
 - In 256 colours or more, a bay's tint reddens as it warms. In 16, every bay is black, like the
   inside of the stove, and only its rail tells its warmth.
 - Degrees and percents are shown without their fractions, so leather can strain at a reading of 30°.
+- The water line's figures are rounded down to a gram, except the air's, which takes on the others'
+  fractions and so can be up to 4 g high.
 - The help has a second page, about gales and shaking.

@@ -9,6 +9,8 @@ import ./samples { left_hook, new_walker, night_of }
 import ./vents
 
 const escape = "\x1b"
+const up_arrow = "\x1b[A"
+const left_arrow = "\x1b[D"
 
 type Game { state: App, session: ui.Session }
 
@@ -139,7 +141,7 @@ test "the clock stops for an arrival, and for a fire that has gone out" {
 test "Enter picks a thing up, and hangs it on another hook" {
   var game = Game()
   expect game.press("l\r").contains("leather boots:")
-  expect not game.press(each("khhhhh\r", "\x1b[A" + "\x1b[D".repeat(5) + "\r")).contains("Holding")
+  expect not game.press(each("khhhhh\r", "{up_arrow}{left_arrow.repeat(5)}\r")).contains("Holding")
   expect game.kind_on(1) is none and game.kind_on(left_hook(:over_stove)) == :leather_boots
 }
 
@@ -707,7 +709,25 @@ test "q asks first in a terminal that's too small, too" {
   expect begun.session.has_quit()
 }
 
-// ---- A whole week ----
+// ---- Whole nights and weeks ----
+
+test "README's first night runs as shown" {
+  var game = Game(seed: 3)
+  screen = game.press("\r{up_arrow}{left_arrow.repeat(4)}\rrw")
+  expect screen.contains("Jon's wool socks, at") and screen.contains("Air over the stove:")
+  expect screen.contains("r roof vent ajar   w window ajar")
+  expect notice_on(game.run_until_stopped())
+    == "18:20  Fay comes in dripping, and will leave at 06:30."
+  for time in ["19:49", "22:43", "01:37", "04:31"] {
+    expect notice_on(game.run_until_stopped()) == "{time}  The fire has gone out."
+    _ = game.press("ff3")
+  }
+
+  page = game.run_until_stopped()
+  expect page.contains("Jon 06:30  Warm socks! Bliss.") and page.contains("Fay 06:30")
+  expect page.contains("10 of 10 stars, and 2 logs left.")
+  expect game.press("c").contains("evening 2 of 7")
+}
 
 // Text that has no room ends in an ellipsis.
 test "a whole week can be played, and nothing on any screen is cut off" {
